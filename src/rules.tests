@@ -1,0 +1,42 @@
+import ./samples { rules_json, sample_rules }
+
+test "a rule book gives the rules for each of its norms" {
+  rules = sample_rules("IM")
+  expect rules.norm.min_performance == 2450 and rules.norm.rating_floor == 2050
+  expect rules.general.federations.max_own_share == Share { parts: 3, whole: 5 }
+  expect [0, 50, 78, 100].map(percent => rules.general.rating_differences[percent])
+    == [-800, 0, 220, 800]
+  expect RuleBook.parse(rules_json).rules_for("FM") is none
+}
+
+test "a quota is the larger of its share, rounded up, and its count" {
+  quota = sample_rules("GM").norm.senior_title_holders
+  expect [3, 9, 10, 12, 13].map(games => quota.needed(games)) == [3, 3, 4, 4, 5]
+}
+
+test "a cap is its share rounded down" {
+  share = Share { parts: 3, whole: 5 }
+  expect [9, 10, 11, 12].map(games => share.rounded_down(games)) == [5, 6, 6, 7]
+}
+
+test "a slip in the rule book is refused, and not guessed at" {
+  (right, wrong, message) = each(
+    (`"3/5"`, `"5/3"`, "must be a fraction"),
+    (`"3/5"`, `"0/0"`, "must be a fraction"),
+    (`"3/5"`, `"0.6"`, "must be a fraction"),
+    ("-800, ", "", "must have 101 entries"),
+    ("-677", "677", "never go down"),
+    (`"name": "IM"`, `"name": "GM"`, "each name only once"),
+    (`"wins": true, `, "", "wins"),
+    ("rating_floor", "ratings_floor", "ratings_floor"),
+    (`"min_games": 9`, `"min_games": -9`, "min_games"),
+  )
+  refusal = {
+    _ = RuleBook.parse(rules_json.replace(right, wrong))
+    "accepted"
+  } catch e {
+    "{e}"
+  }
+
+  expect refusal.contains(message)
+}
