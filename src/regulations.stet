@@ -1,7 +1,56 @@
 // What a norm is, in the words of the regulations. The claims in the other modules hold the code to
 // this. None of it runs, and it must call none of the code that it judges.
-import ./events { Game }
-import ./rules { Rules }
+import ./events { Federation, Game }
+import ./rules { Condition, Rules, Share, TitleQuota }
+
+// Says that these games, of a player from the federation `own`, are a norm.
+pub spec fn qualifies(rules: Rules, own: Federation, games: [Game]) -> Bool {
+  games.size > 0 and every condition: Condition { holds(condition, rules, own, games) }
+}
+
+pub spec fn holds(condition: Condition, rules: Rules, own: Federation, games: [Game]) -> Bool {
+  general = rules.general
+  federations = general.federations
+  match condition {
+    :games => games.size >= general.min_games
+    :score => is_at_least(half_points(games), general.min_score, 2 * games.size)
+    :title_holders => fills(general.title_holders, games)
+    :senior_title_holders => fills(rules.norm.senior_title_holders, games)
+    :foreign_federations => foreign_federations(rules, own, games) >= federations.min_foreign
+    :own_federation => is_at_most(games_against(own, games), federations.max_own_share, games.size)
+    :single_federation => every game in games {
+      is_at_most(
+        games_against(game.opponent.federation, games),
+        federations.max_single_share,
+        games.size,
+      )
+    }
+    :average => average(rules, games) >= rules.norm.min_average
+    :performance => performance(rules, games) >= rules.norm.min_performance
+  }
+}
+
+spec fn is_at_least(count: Int, share: Share, total: Int) -> Bool {
+  count * share.whole >= total * share.parts
+}
+
+spec fn is_at_most(count: Int, share: Share, total: Int) -> Bool {
+  count * share.whole <= total * share.parts
+}
+
+spec fn fills(quota: TitleQuota, games: [Game]) -> Bool {
+  holders = games.count(game => game.opponent.titles.any(title => quota.titles.has(title)))
+  holders >= quota.min_count and is_at_least(holders, quota.min_share, games.size)
+}
+
+spec fn games_against(federation: Federation, games: [Game]) -> Int {
+  games.count(game => game.opponent.federation == federation)
+}
+
+spec fn foreign_federations(rules: Rules, own: Federation, games: [Game]) -> Int {
+  met = Set.of(games.map(game => game.opponent.federation)).keys()
+  met.count(each => each != own and not rules.general.federations.not_foreign.has(each))
+}
 
 pub spec fn half_points(games: [Game]) -> Int {
   2 * games.count(game => game.outcome == :win) + games.count(game => game.outcome == :draw)

@@ -1,6 +1,6 @@
 // The tables that define a norm. The officer supplies all of them, and none is built in.
 import json { Json }
-import ./events { Federation, Rating, Title }
+import ./events { Federation, Opponent, Rating, Title }
 
 pub type Count = Int where it >= 0
 
@@ -33,7 +33,7 @@ pub fn Share.rounded_down(self, total: Size) -> Int { total * @parts / @whole }
 // How many of the opponents have to hold one of some titles.
 pub data TitleQuota { titles: List<Title>, min_share: Share, min_count: Count }
 
-pub fn TitleQuota.is_filled_by(self, opponent: events.Opponent) -> Bool {
+pub fn TitleQuota.is_filled_by(self, opponent: Opponent) -> Bool {
   opponent.titles.any(title => @titles.has(title))
 }
 
@@ -86,8 +86,36 @@ pub data Norm {
 // All that defines one norm.
 pub data Rules { general: General, norm: Norm }
 
-pub fn Rules.rating_of(self, opponent: events.Opponent) -> Rating {
+pub fn Rules.rating_of(self, opponent: Opponent) -> Rating {
   opponent.rating else @general.unrated_rating
+}
+
+// What a set of games is judged on. Each condition sets either a minimum or a maximum.
+pub table Condition    | is_maximum: Bool {
+  games                | false
+  score                | false
+  title_holders        | false
+  senior_title_holders | false
+  foreign_federations  | false
+  own_federation       | true
+  single_federation    | true
+  average              | false
+  performance          | false
+}
+
+// Returns a condition's minimum or maximum for a set of that many games. A score is in half points.
+pub fn Rules.limit(self, condition: Condition, games: Size) -> Int {
+  match condition {
+    :games => @general.min_games
+    :score => @general.min_score.rounded_up(2 * games)
+    :title_holders => @general.title_holders.needed(games)
+    :senior_title_holders => @norm.senior_title_holders.needed(games)
+    :foreign_federations => @general.federations.min_foreign
+    :own_federation => @general.federations.max_own_share.rounded_down(games)
+    :single_federation => @general.federations.max_single_share.rounded_down(games)
+    :average => @norm.min_average
+    :performance => @norm.min_performance
+  }
 }
 
 pub type Norms = List<Norm>

@@ -33,3 +33,26 @@ pub fn event(lines: [Str]) -> Event {
 }
 
 pub fn games(lines: [Str]) -> List<Game> { event(lines).played_games() }
+
+// Nine games that are a GM norm with nothing to spare: 7 points against an average of 2380, with
+// five title holders, three GMs, two foreign federations and five Norwegians.
+pub fn bare_norm() -> List<Str> {
+  [
+    "win 2200 NOR",
+    "win 2250 NOR",
+    "win 2270 NOR",
+    "win 2300 NOR CM",
+    "win 2400 NOR FM",
+    "win 2440 SWE IM",
+    "loss 2500 SWE GM",
+    "draw 2520 DEN GM",
+    "draw 2540 DEN GM",
+  ]
+}
+
+// Returns `bare_norm` with one round changed.
+pub fn bare_norm_with(round: Int, line: Str) -> List<Game> {
+  var lines = bare_norm()
+  lines[round - 1] = line
+  games(lines)
+}

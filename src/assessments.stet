@@ -1,0 +1,91 @@
+// Judges one set of games on every condition of a norm.
+import ./events { Federation, Game }
+import ./ratings { Figures }
+import ./regulations
+import ./rules { Condition, Rules, TitleQuota }
+
+pub data Check { condition: Condition, actual: Int, limit: Int }
+
+// Returns how far the set is on the wrong side of the limit, or 0 if it isn't.
+pub fn Check.shortfall(self) -> Int {
+  max(0, if @condition.is_maximum { @actual - @limit } else { @limit - @actual })
+}
+
+pub fn Check.is_met(self) -> Bool { @shortfall() == 0 }
+
+// Only `assess` makes one, so its figures and checks are always those of its games.
+pub type Assessment {
+  pub readonly games: List<Game>,
+  pub readonly figures: Figures,
+  pub readonly checks: List<Check>,
+}
+
+pub fn Assessment.is_norm(self) -> Bool { @checks.all(check => check.is_met()) }
+
+pub fn Assessment.unmet(self) -> List<Check> { @checks.filter(check => not check.is_met()) }
+
+// Judges exactly these games, of a player from the federation `own`.
+pub fn assess(rules: Rules, own: Federation, games: [Game]) -> Assessment {
+  require not games.is_empty()
+  claim result.games == games
+  claim result.checks.map(check => check.condition) == Condition.all
+  claim every check in result.checks {
+    check.is_met() == regulations.holds(check.condition, rules, own, games)
+  }
+
+  claim result.is_norm() == regulations.qualifies(rules, own, games)
+
+  figures = ratings.figures(rules, games)
+  checks = Condition.all.map(condition => judge(condition, rules, own, games, figures))
+  Assessment { games, figures, checks }
+}
+
+fn judge(
+  condition: Condition,
+  rules: Rules,
+  own: Federation,
+  games: [Game],
+  figures: Figures,
+) -> Check {
+  proved require not games.is_empty() and figures.half_points == regulations.half_points(games)
+  proved require figures.average == regulations.average(rules, games)
+  proved require figures.performance == regulations.performance(rules, games)
+  claim result.condition == condition
+  claim result.is_met() == regulations.holds(condition, rules, own, games)
+
+  general = rules.general
+  actual = match condition {
+    :games => games.size
+    :score => figures.half_points
+    :title_holders => holders(general.title_holders, games)
+    :senior_title_holders => holders(rules.norm.senior_title_holders, games)
+    :foreign_federations =>
+      federations_met(games).count(met => general.federations.is_foreign(met, own))
+    :own_federation => games_against(own, games)
+    :single_federation => most_from_one_federation(games)
+    :average => figures.average
+    :performance => figures.performance
+  }
+
+  Check { condition, actual, limit: rules.limit(condition, games.size) }
+}
+
+fn holders(quota: TitleQuota, games: [Game]) -> Int {
+  games.count(game => quota.is_filled_by(game.opponent))
+}
+
+fn most_from_one_federation(games: [Game]) -> Int {
+  claim every game in games { games_against(game.opponent.federation, games) <= result }
+  claim games.is_empty()
+    or any game in games { games_against(game.opponent.federation, games) == result }
+
+  games.map(game => games_against(game.opponent.federation, games)).max() else 0
+}
+
+fn federations_met(games: [Game]) -> List<Federation> {
+  Set.of(games.map(game => game.opponent.federation)).keys()
+}
+
+fn games_against(federation: Federation, games: [Game]) -> Int {
+  games.count(game => game.opponent.federation == federation)
+}
