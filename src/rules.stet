@@ -1,6 +1,6 @@
 // The tables that define a norm. The officer supplies all of them, and none is built in.
 import json { Json }
-import ./events { Federation, Opponent, Rating, Title }
+import ./events { Federation, Game, Opponent, Rating, Title }
 
 pub type Count = Int where it >= 0
 
@@ -55,6 +55,8 @@ pub data Omissions {
   wins: Bool,          // Any games that the player won.
   later_rounds: Bool,  // All the games after some round.
 }
+
+pub fn Omissions.may_omit_singly(self, game: Game) -> Bool { @wins and game.outcome == :win }
 
 pub type RatingDifference = Int where -9999 <= it <= 9999
 
