@@ -1,7 +1,20 @@
 // What a norm is, in the words of the regulations. The claims in the other modules hold the code to
 // this. None of it runs, and it must call none of the code that it judges.
-import ./events { Federation, Game }
-import ./rules { Condition, Rules, Share, TitleQuota }
+import ./events { Event, Federation, Game }
+import ./rules { Condition, Omissions, Rules, Share, TitleQuota }
+
+// Says that the kept games were really played, that none is there twice, and that the rules allow
+// leaving out each of the event's other games.
+pub spec fn is_permitted(omissions: Omissions, event: Event, kept: [Game]) -> Bool {
+  kept.all(game => event.has_played(game))
+    and events.is_in_round_order(kept)
+    and event.played_games().all(game => kept.has(game) or may_leave_out(omissions, game, kept))
+}
+
+spec fn may_leave_out(omissions: Omissions, game: Game, kept: [Game]) -> Bool {
+  (omissions.wins and game.outcome == :win)
+    or (omissions.later_rounds and kept.all(other => other.round < game.round))
+}
 
 // Says that these games, of a player from the federation `own`, are a norm.
 pub spec fn qualifies(rules: Rules, own: Federation, games: [Game]) -> Bool {

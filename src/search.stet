@@ -40,6 +40,12 @@ data Step {
 // Returns `size` games of the pool whose opponents have the titles and federations that the norm
 // needs, and the highest adjusted rating total. Returns none if no such set is permitted.
 pub fn strongest_set(rules: Rules, own: Federation, pool: [Game], size: Size) -> List<Game>? {
+  claim if result is some(kept) {
+    kept == pool.filter(game => kept.has(game)) and every game in pool {
+      kept.has(game) or rules.general.omissions.may_omit_singly(game)
+    }
+  }
+
   goal = Mix {
     games: size,
     title_holders: rules.limit(:title_holders, size),
@@ -92,7 +98,8 @@ fn advance(best: Map<Mix, Selection>, step: Step, goal: Mix) -> Map<Mix, Selecti
       rating_total = selection.rating_total + step.rating_gain(choice)
       if next.get(next_mix) is some(rival) and rival.rating_total >= rating_total { continue }
 
-      rounds = if choice == :omit { selection.rounds } else { selection.rounds + [step.round] }
+      var rounds = copy selection.rounds
+      if choice != :omit { rounds.push(step.round) }
       next[next_mix] = Selection { rating_total, rounds }
     }
   }

@@ -1,0 +1,81 @@
+import ./rules { Condition }
+import ./samples { bare_norm, event, sample_rules }
+
+fn gm_verdict(lines: [Str], wins: Bool = true, later_rounds: Bool = true) -> Verdict {
+  var rules = sample_rules("GM")
+  rules.general.omissions = Omissions { wins, later_rounds }
+  decide(rules, event(lines))
+}
+
+fn Verdict.rounds(self) -> List<Int>? {
+  if self is :norm(set) { set.games.map(game => game.round) } else { none }
+}
+
+fn Assessment.unmet_conditions(self) -> List<Condition> { @unmet().map(check => check.condition) }
+
+fn unmet_without(lines: [Str], round: Int) -> List<Condition> {
+  kept = event(lines).played_games().filter(game => game.round != round)
+  assess(sample_rules("GM"), "NOR", kept).unmet_conditions()
+}
+
+test "a win that spoils the average is left out only if the rules allow it" {
+  lines = ["win 1900 FIN GM"[..]] + bare_norm()
+  expect gm_verdict(lines).rounds() == [2, 3, 4, 5, 6, 7, 8, 9, 10]
+  expect not gm_verdict(lines, wins: false).is_norm()
+}
+
+test "the rounds after a norm are left out only if the rules allow it" {
+  lines = bare_norm() + ["loss 2500 FIN GM", "draw 2500 FIN GM"]
+  expect gm_verdict(lines).rounds() == [1, 2, 3, 4, 5, 6, 7, 8, 9]
+  expect not gm_verdict(lines, later_rounds: false).is_norm()
+}
+
+test "both kinds of omission can be needed at once" {
+  lines = ["win 1900 FIN"[..], "bye"] + bare_norm() + ["loss 2300 FIN"]
+  expect gm_verdict(lines).rounds() == [3, 4, 5, 6, 7, 8, 9, 10, 11]
+  expect not gm_verdict(lines, wins: false).is_norm()
+  expect not gm_verdict(lines, later_rounds: false).is_norm()
+}
+
+test "an early loss or draw is never left out" {
+  expect not gm_verdict([each("loss 2300 FIN GM", "draw 2300 FIN GM")[..]] + bare_norm()).is_norm()
+}
+
+test "the longest norm is certified" {
+  lines = bare_norm() + ["win 2500 FIN GM", "loss 2200 FIN"]
+  expect gm_verdict(lines).rounds() == [1, 2, 3, 4, 5, 6, 7, 8, 9, 10]
+}
+
+test "conditions that only hold on different sets aren't a norm" {
+  // With round 7 there are three GMs, and without it the average is high enough.
+  var lines = bare_norm() + ["win 2520 SWE IM"]
+  lines[0] = "draw 2200 NOR"
+  lines[6] = "win 2200 SWE GM"
+  expect gm_verdict(lines) is :no_norm(_)
+
+  expect unmet_without(lines, round: 2) == [:average]
+  expect unmet_without(lines, round: 7) == [:senior_title_holders]
+}
+
+test "an unplayed game doesn't make up the number" {
+  var lines = bare_norm()
+  lines[0] = each("forfeit_win 2700 FIN GM", "forfeit_loss 2700 FIN GM", "bye")
+  lines[6] = "win 2500 SWE GM"
+  :no_norm(shortfall) = gm_verdict(lines) else panic("eight games aren't a norm")
+  expect shortfall.all_games.unmet_conditions() == [:games] and shortfall.closest is none
+}
+
+test "a shortfall shows the set that comes closest" {
+  var lines = ["win 1900 NOR"[..]] + bare_norm()
+  lines[1] = "win 2195 NOR"
+  lines[2] = "win 2240 NOR"
+  :no_norm(shortfall) = gm_verdict(lines) else panic("the average is 2379 at best")
+  expect shortfall.all_games.unmet_conditions() == [:senior_title_holders, :average]
+  expect shortfall.closest?.games.size == 9
+  expect shortfall.closest?.figures.performance == 2599
+}
+
+test "an event with no games has nothing to judge" {
+  expect gm_verdict([]) is :no_games
+  expect gm_verdict(["bye", "forfeit_win 2600 SWE GM"]) is :no_games
+}
