@@ -1,3 +1,5 @@
+import random
+import ./model
 import ./rules { Condition }
 import ./samples { bare_norm, event, sample_rules }
 
@@ -78,4 +80,28 @@ test "a shortfall shows the set that comes closest" {
 test "an event with no games has nothing to judge" {
   expect gm_verdict([]) is :no_games
   expect gm_verdict(["bye", "forfeit_win 2600 SWE GM"]) is :no_games
+}
+
+test "the verdict agrees with trying every subset" {
+  var rng = random.new(2027), with_all_games = 0, with_omissions = 0, without_norm = 0
+  for _ in 0..6000 {
+    rules = model.random_rules(edit rng)
+    tournament = model.random_event(edit rng, max_rounds: 12)
+    norms = model.all_norms(rules, tournament)
+    rounds = decide(rules, tournament).rounds() else {
+      expect norms == []
+      without_norm += 1
+      continue
+    }
+
+    expect norms.has(rounds) and norms.all(other => other.size <= rounds.size)
+    if rounds.size < tournament.played_games().size {
+      with_omissions += 1
+    } else {
+      with_all_games += 1
+    }
+  }
+
+  // The cases have to be of every kind, or the comparison would show little.
+  expect with_all_games > 100 and with_omissions > 400 and without_norm > 400
 }
