@@ -70,6 +70,24 @@ pub Event is Json
 
 pub fn Event.parse(source: [u8]) -> Event { json.decode_strict<Event>(source) }
 
+// Returns the event as it would stand after one more game.
+pub fn Event.followed_by(self, outcome: Outcome, opponent: Opponent) -> Event {
+  claim result.federation == @federation
+  claim result.played_games()
+    == @played_games() + [Game { round: @rounds.size + 1, outcome, opponent }]
+
+  round_result: RoundResult = match outcome {
+    :win => :win
+    :draw => :draw
+    :loss => :loss
+  }
+
+  Event {
+    ..self,
+    rounds: @rounds + [Round { round: @rounds.size + 1, result: round_result, opponent }],
+  }
+}
+
 // Says that the event lists this very game, as won, drawn or lost over the board.
 pub spec fn Event.has_played(self, game: Game) -> Bool {
   1 <= game.round <= @rounds.size
