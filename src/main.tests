@@ -1,0 +1,85 @@
+// These tests run the real main on a simulated machine.
+import server/scenarios { CommandResult, run_command, write_file }
+
+const rules_file: Str = embed "../examples/rules.json"
+const event_file: Str = embed "../examples/event.json"
+const ten_rounds_file: Str = embed "../examples/ten-rounds.json"
+
+fn with_tool(scene: fn()) {
+  scenarios.run(
+    main,
+    autostart: false,
+    files: [("rules", rules_file), ("event", event_file), ("ten-rounds", ten_rounds_file)],
+    scene,
+  )
+}
+
+fn headings(result: CommandResult) -> List<Text> {
+  result.stdout.lines().filter(line => line.contains(" norm: ")).map(line => "{line}")
+}
+
+test "check certifies a norm, and shows the games that it rests on" with scenarios {
+  expected = """
+    Ada Solberg (NOR)
+       1  win          1890  NOR          Lind
+       2  win          1950  NOR          Haugen
+       3  draw         2562  BUL  GM      Petrov
+       4  forfeit win  2590  FRA  GM      Moreau
+       5  win          2410  SWE  IM WGM  Berg
+       6  win          2335  NOR  FM      Dahl
+       7  draw         2548  HUN  GM      Kovacs
+       8  win          2455  DEN  IM      Nielsen
+       9  loss         2620  IND  GM      Rao
+      10  draw         2440  FIN  IM      Virtanen
+      11  win          2505  GER  GM      Weber
+
+    GM norm: made
+      Certified: rounds 2, 3, 5, 6, 7, 8, 9, 10, 11
+        left out: round 1
+        rating raised: round 2, from 1950 to 2200
+        games                    9  at least 9
+        score                  6.5  at least 3.5
+        title holders            8  at least 5
+        senior title holders     4  at least 3
+        foreign federations      7  at least 2
+        from own federation      2  at most 5
+        from one federation      2  at most 6
+        average rating        2453  at least 2380
+        performance           2619  at least 2600
+
+    """
+  with_tool(() => {
+    expect run_command("check rules event --norm GM") == CommandResult { stdout: expected }
+  })
+}
+
+test "check judges every norm, and exits with 1 only if none is made" with scenarios {
+  with_tool(() => {
+    result = run_command("check rules ten-rounds")
+    expect result.exit_code == 0
+    expect headings(result) == [
+      "GM norm: not made, on any set of games that the rules permit",
+      "IM norm: made",
+      "WGM norm: made",
+      "WIM norm: made",
+    ]
+    expect run_command("check rules ten-rounds --norm GM").exit_code == 1
+  })
+}
+
+fn refusal(message: Str) -> CommandResult {
+  CommandResult { exit_code: 2, stderr: "normcheck: {message}\n" }
+}
+
+test "input that can't be used gives no verdict, and exits with 2" with scenarios {
+  with_tool(() => {
+    expect run_command("check x event")
+      == refusal(`can't read the rules: "x": no such file or folder`)
+    expect run_command("check rules event --norm FM") == refusal("the rules have no norm named FM")
+
+    write_file("slip", event_file.replace("2562", "25620"))
+    expect run_command("check rules slip")
+      == refusal(`can't read the event: "rounds[2].opponent.rating": must be 1 to 9999`)
+    expect run_command("check rules").exit_code == 2
+  })
+}

@@ -1,0 +1,100 @@
+// Puts events and verdicts into words for the officer.
+import printf
+import unicode
+import ./assessments { Assessment, Check }
+import ./events { Event, Opponent }
+import ./rules { Condition, Norm }
+import ./verdicts { Verdict }
+
+table label(condition: Condition) -> Str {
+  :games                => "games"
+  :score                => "score"
+  :title_holders        => "title holders"
+  :senior_title_holders => "senior title holders"
+  :foreign_federations  => "foreign federations"
+  :own_federation       => "from own federation"
+  :single_federation    => "from one federation"
+  :average              => "average rating"
+  :performance          => "performance"
+}
+
+// Lists every round, so that the verdicts can name games by their numbers.
+pub fn event_report(event: Event) -> Text {
+  rows = event.rounds.map(round => {
+    cells: List<Text> = ["{round.round}", round.result.name.replace("_", " ")]
+    if round.opponent is some(opponent) { cells + opponent_cells(opponent) } else { cells }
+  })
+
+  player = printf.replace_control_chars(event.player)
+  "{player} ({event.federation})\n" + indented(unicode.format_table(rows, [:right, :left, :right]))
+}
+
+fn opponent_cells(opponent: Opponent) -> List<Text> {
+  [
+    if opponent.rating is some(rating) { "{rating}" } else { "unrated" },
+    opponent.federation,
+    opponent.titles.map(title => title.text).join(" "),
+    opponent.name,
+  ]
+}
+
+pub fn verdict_report(norm: Norm, event: Event, verdict: Verdict) -> Text {
+  match verdict {
+    :norm(set) => heading(norm, "made") + indented(set_report("Certified", event, set))
+    :no_games => heading(norm, "not made, since no games were played")
+    :no_norm(shortfall) => {
+      var sets = set_report("Played", event, shortfall.all_games)
+      if shortfall.closest is some(set) {
+        sets.add(set_report("Closest permitted set", event, set))
+      }
+
+      heading(norm, "not made, on any set of games that the rules permit") + indented(sets)
+    }
+  }
+}
+
+fn heading(norm: Norm, answer: Str) -> Text {
+  "{printf.replace_control_chars(norm.name)} norm: {answer}\n"
+}
+
+fn set_report(title: Str, event: Event, set: Assessment) -> Text {
+  kept = set.games.map(game => game.round)
+  omitted = event.played_games().map(game => game.round).filter(round => not kept.has(round))
+
+  var details = ""
+  if not omitted.is_empty() { details.add("left out: {round_list(omitted)}\n") }
+  if set.figures.adjustment is some(raised) {
+    details.add("rating raised: round {raised.round}, from {raised.from} to {raised.to}\n")
+  }
+
+  details.add(unicode.format_table(set.checks.map(check => check_cells(check)), [:left, :right]))
+  "{title}: {round_list(kept)}\n" + indented(details)
+}
+
+fn check_cells(check: Check) -> List<Text> {
+  bound = if check.condition.is_maximum { "at most" } else { "at least" }
+  [
+    label(check.condition),
+    amount(check.condition, check.actual),
+    "{bound} {amount(check.condition, check.limit)}",
+    if check.is_met() { "" } else { shortfall_text(check) },
+  ]
+}
+
+fn shortfall_text(check: Check) -> Text {
+  side = if check.condition.is_maximum { "too many" } else { "short" }
+  "{amount(check.condition, check.shortfall())} {side}"
+}
+
+// A score is kept in half points, and shown in points.
+fn amount(condition: Condition, value: Int) -> Text {
+  if condition != :score { return "{value}" }
+  if value % 2 == 0 { "{value / 2}" } else { "{value / 2}.5" }
+}
+
+fn round_list(rounds: [Int]) -> Text {
+  noun = if rounds.size == 1 { "round" } else { "rounds" }
+  "{noun} {rounds.map(round => "{round}").join(", ")}"
+}
+
+fn indented(text: Str) -> Text { text.lines().map(line => "  {line}\n").join("") }
