@@ -2,14 +2,16 @@
 import cli
 import io
 import system
-import ./events { Event }
+import ./events { Event, Federation, Opponent, Rating, Title }
+import ./last_round
 import ./reports
 import ./rules { RuleBook, Rules }
 import ./verdicts
 
 // Decides whether a tournament performance is a chess title norm.
 type Command =
-  | check(Inputs)  // certify a norm, or explain the shortfall
+  | check(Inputs)                 // certify a norm, or explain the shortfall
+  | last_round(Inputs, Proposal)  // give the result that's needed in one more round
 
 data Inputs {
   rules: cli.File,  // the tables that define the norms, as JSON
@@ -17,12 +19,19 @@ data Inputs {
   norm: Text?,      // judge only this norm
 }
 
+data Proposal {
+  federation: Federation,  // the opponent's federation, such as GER
+  rating: Rating?,         // the opponent's rating, unless they're unrated
+  titles: List<Title>,     // a title that the opponent holds
+}
+
 Command is cli.Cli
+Proposal is cli.Cli { federation as "--federation CODE", titles as "--title TITLE" }
 Inputs is cli.Cli { rules as "RULES", event as "EVENT", norm as "--norm NAME" }
 
 data BadInput { message: Text }
 
-// `has_norm` decides the exit code.
+// `has_norm` says that a norm is made or within reach, and decides the exit code.
 data Answer { text: Text, has_norm: Bool }
 
 fn read_rules(inputs: Inputs) -> List<Rules> {
@@ -54,9 +63,30 @@ fn check(inputs: Inputs) -> Answer {
   answer
 }
 
+fn preview(inputs: Inputs, proposal: Proposal) -> Answer {
+  all_rules = read_rules(inputs)
+  event = read_event(inputs)
+  opponent = Opponent {
+    rating: proposal.rating,
+    titles: proposal.titles,
+    federation: proposal.federation,
+  }
+
+  var answer = Answer { text: reports.event_report(event), has_norm: false }
+  answer.text.add(reports.proposal_report(event, opponent))
+  for rules in all_rules {
+    outlook = last_round.outlook(rules, event, opponent)
+    answer.text.add("\n" + reports.outlook_report(rules.norm, outlook))
+    if outlook.needed() is not none { answer.has_norm = true }
+  }
+
+  answer
+}
+
 fn run(command: Command) -> Answer {
   match command {
     :check(inputs) => check(inputs)
+    :last_round(inputs, proposal) => preview(inputs, proposal)
   }
 }
 

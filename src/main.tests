@@ -15,7 +15,9 @@ fn with_tool(scene: fn()) {
 }
 
 fn headings(result: CommandResult) -> List<Text> {
-  result.stdout.lines().filter(line => line.contains(" norm: ")).map(line => "{line}")
+  result.stdout.lines()
+    .filter(line => line.contains(" norm: ") and not line.starts_with(" "))
+    .map(line => "{line}")
 }
 
 test "check certifies a norm, and shows the games that it rests on" with scenarios {
@@ -81,5 +83,43 @@ test "input that can't be used gives no verdict, and exits with 2" with scenario
     expect run_command("check rules slip")
       == refusal(`can't read the event: "rounds[2].opponent.rating": must be 1 to 9999`)
     expect run_command("check rules").exit_code == 2
+  })
+}
+
+test "last-round gives the result that's needed, and what each one would bring" with scenarios {
+  expected = """
+    Proposed for round 11: 2505 GER GM
+
+    GM norm: a win is needed
+      win         norm on 9 games, performance 2619
+      draw        no norm: on 9 games, performance 22 short
+      loss        no norm: on 9 games, performance 43 short
+      not played  no norm: on 9 games, performance 43 short
+
+    """
+  with_tool(() => {
+    result =
+      run_command("last-round rules ten-rounds --norm GM --federation GER --rating 2505 --title GM")
+    expect result.exit_code == 0 and result.stdout.ends_with(expected)
+  })
+}
+
+test "last-round exits with 1 only if no norm is within reach" with scenarios {
+  with_tool(() => {
+    result = run_command("last-round rules ten-rounds --federation GER --rating 2701")
+    expect result.exit_code == 0
+    expect headings(result)[..2] == ["GM norm: a draw is enough", "IM norm: even a loss is enough"]
+
+    unrated = run_command("last-round rules ten-rounds --norm GM --federation GER")
+    expect unrated.exit_code == 1 and headings(unrated) == ["GM norm: no result is enough"]
+  })
+}
+
+test "a slip in the proposed opponent is refused" with scenarios {
+  options =
+    each("", "--federation ger", "--federation GER --title G", "--federation GER --rating 0")
+  with_tool(() => {
+    result = run_command("last-round rules ten-rounds {options}")
+    expect result.exit_code == 2 and result.stdout == ""
   })
 }

@@ -2,7 +2,8 @@
 import printf
 import unicode
 import ./assessments { Assessment, Check }
-import ./events { Event, Opponent }
+import ./events { Event, Opponent, Outcome }
+import ./last_round { Outlook }
 import ./rules { Condition, Norm }
 import ./verdicts { Verdict }
 
@@ -49,6 +50,42 @@ pub fn verdict_report(norm: Norm, event: Event, verdict: Verdict) -> Text {
       }
 
       heading(norm, "not made, on any set of games that the rules permit") + indented(sets)
+    }
+  }
+}
+
+pub fn proposal_report(event: Event, opponent: Opponent) -> Text {
+  description = opponent_cells(opponent).filter(cell => not cell.is_empty()).join(" ")
+  "Proposed for round {event.rounds.size + 1}: {printf.replace_control_chars(description)}\n"
+}
+
+pub fn outlook_report(norm: Norm, outlook: Outlook) -> Text {
+  rows: List<List<Text>> = [
+    ["win", summary(outlook.won)],
+    ["draw", summary(outlook.drawn)],
+    ["loss", summary(outlook.lost)],
+    ["not played", summary(outlook.unplayed)],
+  ]
+
+  answer = if outlook.needed() is some(needed) { need_text(needed) } else { "no result is enough" }
+  heading(norm, answer) + indented(unicode.format_table(rows, []))
+}
+
+table need_text(needed: Outcome) -> Str {
+  :win  => "a win is needed"
+  :draw => "a draw is enough"
+  :loss => "even a loss is enough"
+}
+
+fn summary(verdict: Verdict) -> Text {
+  match verdict {
+    :norm(set) =>
+      "norm on {set.games.size.with_noun("game", "games")}, performance {set.figures.performance}"
+    :no_games => "no norm: no games were played"
+    :no_norm(shortfall) => {
+      set = shortfall.closest else shortfall.all_games
+      reasons = set.unmet().map(check => "{label(check.condition)} {shortfall_text(check)}")
+      "no norm: on {set.games.size.with_noun("game", "games")}, {reasons.join(", ")}"
     }
   }
 }
