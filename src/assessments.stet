@@ -3,6 +3,7 @@ import ./events { Federation, Game }
 import ./ratings { Figures }
 import ./regulations
 import ./rules { Condition, Rules, TitleQuota }
+import ./set_laws
 
 pub data Check { condition: Condition, actual: Int, limit: Int }
 
@@ -59,8 +60,7 @@ fn judge(
     :score => figures.half_points
     :title_holders => holders(general.title_holders, games)
     :senior_title_holders => holders(rules.norm.senior_title_holders, games)
-    :foreign_federations =>
-      federations_met(games).count(met => general.federations.is_foreign(met, own))
+    :foreign_federations => foreign_federations(rules, own, games)
     :own_federation => games_against(own, games)
     :single_federation => most_from_one_federation(games)
     :average => figures.average
@@ -82,8 +82,18 @@ fn most_from_one_federation(games: [Game]) -> Int {
   games.map(game => games_against(game.opponent.federation, games)).max() else 0
 }
 
-fn federations_met(games: [Game]) -> List<Federation> {
-  Set.of(games.map(game => game.opponent.federation)).keys()
+fn foreign_federations(rules: Rules, own: Federation, games: [Game]) -> Int {
+  claim result == regulations.foreign_federations(rules, own, games).size
+
+  met = Set.of(games.map(game => game.opponent.federation)).keys()
+  foreign = met.filter(federation => rules.general.federations.is_foreign(federation, own))
+  prove every game in games { met.has(game.opponent.federation) }
+  prove every each: Federation {
+    met.has(each) == (regulations.games_against(each, games) > 0)
+  }
+
+  proof set_laws.same_size(foreign, regulations.foreign_federations(rules, own, games))
+  foreign.size
 }
 
 fn games_against(federation: Federation, games: [Game]) -> Int {

@@ -21,6 +21,15 @@ pub spec fn qualifies(rules: Rules, own: Federation, games: [Game]) -> Bool {
   games.size > 0 and every condition: Condition { holds(condition, rules, own, games) }
 }
 
+// Says that the opponents have the titles and federations that the norm needs.
+pub spec fn has_mix(rules: Rules, own: Federation, games: [Game]) -> Bool {
+  holds(:title_holders, rules, own, games)
+    and holds(:senior_title_holders, rules, own, games)
+    and holds(:foreign_federations, rules, own, games)
+    and holds(:own_federation, rules, own, games)
+    and holds(:single_federation, rules, own, games)
+}
+
 pub spec fn holds(condition: Condition, rules: Rules, own: Federation, games: [Game]) -> Bool {
   general = rules.general
   federations = general.federations
@@ -29,7 +38,7 @@ pub spec fn holds(condition: Condition, rules: Rules, own: Federation, games: [G
     :score => is_at_least(half_points(games), general.min_score, 2 * games.size)
     :title_holders => fills(general.title_holders, games)
     :senior_title_holders => fills(rules.norm.senior_title_holders, games)
-    :foreign_federations => foreign_federations(rules, own, games) >= federations.min_foreign
+    :foreign_federations => foreign_federations(rules, own, games).size >= federations.min_foreign
     :own_federation => is_at_most(games_against(own, games), federations.max_own_share, games.size)
     :single_federation => every game in games {
       is_at_most(
@@ -52,17 +61,37 @@ spec fn is_at_most(count: Int, share: Share, total: Int) -> Bool {
 }
 
 spec fn fills(quota: TitleQuota, games: [Game]) -> Bool {
-  holders = games.count(game => game.opponent.titles.any(title => quota.titles.has(title)))
-  holders >= quota.min_count and is_at_least(holders, quota.min_share, games.size)
+  count = holders(quota, games)
+  count >= quota.min_count and is_at_least(count, quota.min_share, games.size)
 }
 
-spec fn games_against(federation: Federation, games: [Game]) -> Int {
+pub spec fn holders(quota: TitleQuota, games: [Game]) -> Int {
+  games.count(game => game.opponent.titles.any(title => quota.titles.has(title)))
+}
+
+pub spec fn games_against(federation: Federation, games: [Game]) -> Int {
   games.count(game => game.opponent.federation == federation)
 }
 
-spec fn foreign_federations(rules: Rules, own: Federation, games: [Game]) -> Int {
-  met = Set.of(games.map(game => game.opponent.federation)).keys()
-  met.count(each => each != own and not rules.general.federations.not_foreign.has(each))
+// Lists each foreign federation that the player met, once.
+pub spec fn foreign_federations(rules: Rules, own: Federation, games: [Game]) -> [Federation] {
+  claim result.all_distinct(each => each)
+  claim every each: Federation {
+    result.has(each) == (is_foreign(rules, own, each) and games_against(each, games) > 0)
+  }
+
+  last = games.last() else return []
+  federation = last.opponent.federation
+  before = foreign_federations(rules, own, games[..games.size - 1])
+  if is_foreign(rules, own, federation) and not before.has(federation) {
+    before + [federation]
+  } else {
+    before
+  }
+}
+
+pub spec fn is_foreign(rules: Rules, own: Federation, federation: Federation) -> Bool {
+  federation != own and not rules.general.federations.not_foreign.has(federation)
 }
 
 pub spec fn half_points(games: [Game]) -> Int {
@@ -73,12 +102,31 @@ pub spec fn rating(rules: Rules, game: Game) -> Int {
   game.opponent.rating else rules.general.unrated_rating
 }
 
+pub spec fn rating_total(rules: Rules, games: [Game]) -> Int {
+  games.sum(game => rating(rules, game))
+}
+
 // The sum of the opponents' ratings, once the lowest has been raised to the floor.
 pub spec fn adjusted_total(rules: Rules, games: [Game]) -> Int {
-  total = games.sum(game => rating(rules, game))
+  total = rating_total(rules, games)
   floor = rules.norm.rating_floor else return total
-  lowest = games.map(game => rating(rules, game)).min() else return total
+  lowest = lowest_rating(rules, games) else return total
   total - lowest + max(lowest, floor)
+}
+
+spec fn lowest_rating(rules: Rules, games: [Game]) -> Int? {
+  claim (result is none) == (games.size == 0)
+  claim if result is some(lowest) {
+    every game in games { lowest <= rating(rules, game) }
+  }
+
+  claim if result is some(lowest) {
+    any game in games { lowest == rating(rules, game) }
+  }
+
+  last = games.last() else return none
+  before = lowest_rating(rules, games[..games.size - 1]) else return rating(rules, last)
+  min(before, rating(rules, last))
 }
 
 // A quotient, to the nearest whole number. A half goes up.
