@@ -56,11 +56,11 @@ spec fn is_at_least(count: Int, share: Share, total: Int) -> Bool {
   count * share.whole >= total * share.parts
 }
 
-spec fn is_at_most(count: Int, share: Share, total: Int) -> Bool {
+pub spec fn is_at_most(count: Int, share: Share, total: Int) -> Bool {
   count * share.whole <= total * share.parts
 }
 
-spec fn fills(quota: TitleQuota, games: [Game]) -> Bool {
+pub spec fn fills(quota: TitleQuota, games: [Game]) -> Bool {
   count = holders(quota, games)
   count >= quota.min_count and is_at_least(count, quota.min_share, games.size)
 }

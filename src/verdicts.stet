@@ -55,7 +55,7 @@ fn candidates(rules: Rules, event: Event) -> List<List<Game>> {
 
     for size in max(1, rules.general.min_games)..end + 1 {
       games = search.strongest_set(rules, event.federation, played[..end], size) else continue
-      if not games.is_empty() { sets.push(games) }
+      sets.push(games)
     }
   }
 
