@@ -1,7 +1,9 @@
 // Decides whether an event is a norm, trying every omission that the rules permit.
+part proofs/verdicts
+
 import ./assessments { Assessment, assess }
-import ./events { Event, Game }
-import ./regulations
+import ./events { Event, Federation, Game }
+import ./regulations { is_permitted, qualifies }
 import ./rules { Omissions, Rules }
 import ./search
 
@@ -18,45 +20,114 @@ pub data Shortfall {
 
 pub fn Verdict.is_norm(self) -> Bool { self is :norm(_) }
 
-pub fn decide(rules: Rules, event: Event) -> Verdict {
-  claim if result is :norm(set) {
-    regulations.qualifies(rules, event.federation, set.games)
-      and regulations.is_permitted(rules.general.omissions, event, set.games)
-  }
+// Says that these games are a norm, and that the rules permit leaving out the event's others.
+pub spec fn earns_norm(rules: Rules, event: Event, games: [Game]) -> Bool {
+  qualifies(rules, event.federation, games) and is_permitted(rules.general.omissions, event, games)
+}
 
-  claim if regulations.qualifies(rules, event.federation, event.played_games()) {
-    result is :norm(set) and set.games == event.played_games()
+pub fn decide(rules: Rules, event: Event) -> Verdict {
+  // A certified norm is a real one.
+  claim if result is :norm(set) { earns_norm(rules, event, set.games) }
+
+  // No norm is missed, and none is longer than the one that's certified.
+  claim every games: [Game] {
+    if earns_norm(rules, event, games) { result is :norm(set) and set.games.size >= games.size }
   }
 
   played = event.played_games()
+  proof permitted_sets_are_no_longer(rules.general.omissions, event, played)
   if played.is_empty() { return :no_games }
 
   all_games = assess(rules, event.federation, played)
   if all_games.is_norm() { return :norm(all_games) }
 
   sets = candidates(rules, event).map(games => assess(rules, event.federation, games))
-  if sets.filter(set => set.is_norm()).max_by(set => merit(set)) is some(set) { return :norm(set) }
+  if best_norm(sets) is some(set) { return :norm(set) }
 
   closer = sets.filter(set => distance(set) < distance(all_games))
   :no_norm(Shortfall { all_games, closest: closer.min_by(set => distance(set)) })
 }
 
+// A longer norm is worth more, since a title needs a total number of games.
+fn best_norm(sets: [Assessment]) -> Assessment? {
+  claim if result is some(best) { sets.has(best) and best.is_norm() }
+  claim every set in sets {
+    if set.is_norm() { result is some(best) and best.games.size >= set.games.size }
+  }
+
+  sets.filter(set => set.is_norm()).max_by(set => (set.games.size, set.figures.performance))
+}
+
 // Returns the strongest set of each size, for each place where the event may be cut short.
 fn candidates(rules: Rules, event: Event) -> List<List<Game>> {
   claim every games in result {
-    not games.is_empty() and regulations.is_permitted(rules.general.omissions, event, games)
+    games.size > 0 and is_permitted(rules.general.omissions, event, games)
+  }
+
+  claim every games: [Game] {
+    if earns_norm(rules, event, games) {
+      has_norm_of_size(rules, event.federation, result, games.size)
+    }
+  } by {
+    permitted_set_has_a_pool(rules.general.omissions, event, event.played_games(), games)
   }
 
   omissions = rules.general.omissions
   played = event.played_games()
   var sets = List<List<Game>>()
   for end in 1..played.size + 1 {
-    if not is_worth_ending_at(omissions, played, end) { continue }
-
-    for size in max(1, rules.general.min_games)..end + 1 {
-      games = search.strongest_set(rules, event.federation, played[..end], size) else continue
-      sets.push(games)
+    invariant every games in sets { games.size > 0 and is_permitted(omissions, event, games) }
+    invariant every done in 1..end {
+      if is_worth_ending_at(omissions, played, done) {
+        covers(rules, event.federation, sets, played[..done])
+      }
     }
+
+    if is_worth_ending_at(omissions, played, end) {
+      found = strongest_sets(rules, event.federation, played[..end])
+      prove every games in found { is_permitted(omissions, event, games) } by {
+        thinned_pool_is_permitted(omissions, event, played, end, games)
+      }
+
+      sets.append(found)
+    }
+  }
+
+  sets
+}
+
+fn strongest_sets(rules: Rules, own: Federation, pool: [Game]) -> List<List<Game>> {
+  proved require pool.all_distinct(game => game.round)
+  claim every games in result {
+    games.size > 0 and search.is_thinned(rules.general.omissions, pool, games)
+  }
+
+  claim covers(rules, own, result, pool)
+
+  var sets = List<List<Game>>()
+  for size in 1..pool.size + 1 {
+    invariant every games in sets {
+      games.size > 0 and search.is_thinned(rules.general.omissions, pool, games)
+    }
+
+    invariant every other: [Game] {
+      if other.size < size and is_norm_from(rules, own, pool, other) {
+        has_norm_of_size(rules, own, sets, other.size)
+      }
+    }
+
+    if size < rules.general.min_games { continue }
+
+    found = search.strongest_set(rules, own, pool, size) else continue
+    prove every other: [Game] {
+      if other.size == size and is_norm_from(rules, own, pool, other) {
+        qualifies(rules, own, found)
+      }
+    } by {
+      stronger_set_qualifies(rules, own, pool, other, found)
+    }
+
+    sets.push(found)
   }
 
   sets
@@ -71,6 +142,3 @@ fn is_worth_ending_at(omissions: Omissions, played: [Game], end: Size) -> Bool {
 fn distance(set: Assessment) -> (Int, Int) {
   (set.unmet().size, set.checks.sum(check => check.shortfall()))
 }
-
-// A longer norm is worth more, since a title needs a total number of games.
-fn merit(set: Assessment) -> (Int, Int) { (set.games.size, set.figures.performance) }

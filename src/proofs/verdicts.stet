@@ -1,0 +1,106 @@
+// Why the candidates are enough. Every permitted set is some first part of the event without some
+// wins, and the strongest set of that size from that part is then a norm too.
+part of verdicts
+
+spec fn is_norm_from(rules: Rules, own: Federation, pool: [Game], games: [Game]) -> Bool {
+  search.is_thinned(rules.general.omissions, pool, games) and qualifies(rules, own, games)
+}
+
+spec fn has_norm_of_size(rules: Rules, own: Federation, sets: [List<Game>], size: Int) -> Bool {
+  any games in sets { games.size == size and qualifies(rules, own, games) }
+}
+
+// Says that for each norm that the pool holds, `sets` has one that's as long.
+spec fn covers(rules: Rules, own: Federation, sets: [List<Game>], pool: [Game]) -> Bool {
+  every games: [Game] {
+    if is_norm_from(rules, own, pool, games) { has_norm_of_size(rules, own, sets, games.size) }
+  }
+}
+
+// Only wins were left out, so the draws and losses are all still there.
+proof fn score_follows_from_size(omissions: Omissions, pool: [Game], kept: [Game]) {
+  require search.is_thinned(omissions, pool, kept)
+  claim regulations.half_points(kept) == regulations.half_points(pool) - 2 * (pool.size - kept.size)
+
+  wins_are_removed(pool, kept, pool.size)
+}
+
+proof fn wins_are_removed(pool: [Game], kept: [Game], end: Int) {
+  spec left = pool[..end].filter(game => kept.has(game))
+
+  require 0 <= end <= pool.size, every game in pool { kept.has(game) or game.outcome == :win }
+
+  claim regulations.half_points(left)
+    == regulations.half_points(pool[..end]) - 2 * (end - left.size)
+
+  if end > 0 { wins_are_removed(pool, kept, end - 1) }
+}
+
+proof fn stronger_set_qualifies(
+  rules: Rules,
+  own: Federation,
+  pool: [Game],
+  weaker: [Game],
+  stronger: [Game],
+) {
+  require is_norm_from(rules, own, pool, weaker), search.is_eligible(rules, own, pool, stronger)
+  require stronger.size == weaker.size
+  require regulations.adjusted_total(rules, stronger) >= regulations.adjusted_total(rules, weaker)
+  claim qualifies(rules, own, stronger)
+
+  score_follows_from_size(rules.general.omissions, pool, weaker)
+  score_follows_from_size(rules.general.omissions, pool, stronger)
+  prove regulations.average(rules, stronger) >= regulations.average(rules, weaker)
+  prove regulations.performance(rules, stronger) >= regulations.performance(rules, weaker)
+  prove regulations.holds(:games, rules, own, weaker)
+    and regulations.holds(:score, rules, own, weaker)
+  prove regulations.holds(:average, rules, own, weaker)
+    and regulations.holds(:performance, rules, own, weaker)
+}
+
+proof fn thinned_pool_is_permitted(
+  omissions: Omissions,
+  event: Event,
+  played: [Game],
+  end: Size,
+  kept: [Game],
+) {
+  require played == event.played_games(), end <= played.size
+  require is_worth_ending_at(omissions, played, end),
+    search.is_thinned(omissions, played[..end], kept)
+  claim is_permitted(omissions, event, kept)
+}
+
+// The pool ends at the first game that's left out and couldn't be left out singly.
+proof fn permitted_set_has_a_pool(
+  omissions: Omissions,
+  event: Event,
+  played: [Game],
+  kept: [Game],
+) {
+  require played == event.played_games(), is_permitted(omissions, event, kept), kept.size > 0
+  claim any end in 1..played.size + 1 {
+    is_worth_ending_at(omissions, played, end) and search.is_thinned(omissions, played[..end], kept)
+  }
+
+  end = played.find_where(game => not kept.has(game) and not omissions.may_omit_singly(game))
+    else played.size
+  prove every game in kept { played[..end].has(game) }
+  prove played[..end].has(kept[0])
+  same_members_sorted(
+    kept,
+    played[..end].filter(game => kept.has(game)),
+    (a, b) => a.round < b.round,
+  )
+  prove is_worth_ending_at(omissions, played, end)
+    and search.is_thinned(omissions, played[..end], kept)
+}
+
+proof fn permitted_sets_are_no_longer(omissions: Omissions, event: Event, played: [Game]) {
+  require played == event.played_games()
+  claim every kept: [Game] {
+    if is_permitted(omissions, event, kept) { kept.size <= played.size }
+  } by {
+    pigeonhole(kept, game => game, played)
+  }
+}
