@@ -28,7 +28,7 @@ pub fn Assessment.unmet(self) -> List<Check> { @checks.filter(check => not check
 // Judges exactly these games, of a player from the federation `own`.
 pub fn assess(rules: Rules, own: Federation, games: [Game]) -> Assessment {
   require not games.is_empty()
-  claim result.games == games
+  claim result.games == games and result.figures == ratings.figures(rules, games)
   claim result.checks.map(check => check.condition) == Condition.all
   claim every check in result.checks {
     check.is_met() == regulations.holds(check.condition, rules, own, games)

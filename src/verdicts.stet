@@ -34,6 +34,31 @@ pub fn decide(rules: Rules, event: Event) -> Verdict {
     if earns_norm(rules, event, games) { result is :norm(set) and set.games.size >= games.size }
   }
 
+  // The minimum is never made up by a forfeit or a bye.
+  claim if result is :norm(set) {
+    set.games.size >= rules.general.min_games
+      and every game in set.games { event.rounds[game.round - 1].result is :win | :draw | :loss }
+  }
+
+  // Whatever the rules say, a bad result from before a game that counts is never hidden.
+  claim if result is :norm(set) {
+    every game in event.played_games() {
+      if game.outcome != :win and set.games.any(later => later.round > game.round) {
+        set.games.has(game)
+      }
+    }
+  }
+
+  // A shortfall is explained on all the games, and on no set that the rules forbid.
+  claim if result is :no_norm(shortfall) {
+    shortfall.all_games == assess(rules, event.federation, event.played_games())
+      and if shortfall.closest is some(set) {
+        is_permitted(rules.general.omissions, event, set.games)
+      } else {
+        true
+      }
+  }
+
   played = event.played_games()
   proof permitted_sets_are_no_longer(rules.general.omissions, event, played)
   if played.is_empty() { return :no_games }

@@ -105,3 +105,16 @@ test "the verdict agrees with trying every subset" {
   // The cases have to be of every kind, or the comparison would show little.
   expect with_all_games > 100 and with_omissions > 400 and without_norm > 400
 }
+
+test "the largest counts that a rule book can ask for are just unmet" {
+  var rules = sample_rules("GM")
+  most = Int.max_value()
+  match each(0..4) {
+    0 => rules.general.min_games = most
+    1 => rules.general.title_holders.min_count = most
+    2 => rules.norm.senior_title_holders.min_count = most
+    else => rules.general.federations.min_foreign = most
+  }
+
+  expect decide(rules, event(bare_norm() + ["win 9999 FIN GM", "loss 1 FIN"])) is :no_norm(_)
+}
