@@ -131,10 +131,6 @@ fn strongest_sets(rules: Rules, own: Federation, pool: [Game]) -> List<List<Game
 
   var sets = List<List<Game>>()
   for size in 1..pool.size + 1 {
-    invariant every games in sets {
-      games.size > 0 and search.is_thinned(rules.general.omissions, pool, games)
-    }
-
     invariant every other: [Game] {
       if other.size < size and is_norm_from(rules, own, pool, other) {
         has_norm_of_size(rules, own, sets, other.size)

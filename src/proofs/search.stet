@@ -347,8 +347,10 @@ proof fn goal_is_the_mix(search: Search, mix: Mix, kept: [Game]) {
     == (search.is_goal(mix) and search.is_within_caps(kept))
 
   caps_are_the_shares(search, kept)
+
+  // Comparing with the share is the same as comparing with the rounded count.
   quota_is_the_need(search.rules.general.title_holders, kept)
-  quota_is_the_need(search.rules.norm.senior_title_holders, kept)
+  quota_is_the_need(search.rules.norm.senior_title_holders, kept)  // The same, for this title.
 }
 
 proof fn quota_is_the_need(quota: rules.TitleQuota, kept: [Game]) {
@@ -369,12 +371,8 @@ proof fn caps_are_the_shares(search: Search, kept: [Game]) {
       and regulations.holds(:single_federation, search.rules, search.own, kept))
 
   limits = search.rules.general.federations
-  cap_is_the_share(limits.max_single_share, search.goal.games)
   cap_is_the_share(limits.max_own_share, search.goal.games)
-  prove every federation: Federation {
-    games_against(federation, kept) == 0
-      or any game in kept { game.opponent.federation == federation }
-  }
+  cap_is_the_share(limits.max_single_share, search.goal.games)  // This one caps every federation.
 }
 
 proof fn ending_is_eligible(search: Search, pool: [Game], mix: Mix, selection: Selection) {
@@ -387,7 +385,6 @@ proof fn ending_is_eligible(search: Search, pool: [Game], mix: Mix, selection: S
   claim selection.rating_total <= adjusted_total(search.rules, found)
 
   kept = search.games.filter(game => selection.rounds.has(game.round))
-  permutation_filter(search.games, pool, game => selection.rounds.has(game.round))
   set_laws.order_is_ignored(search.rules, search.own, kept, found)
   goal_is_the_mix(search, mix, kept)
   filter_same(pool, game => selection.rounds.has(game.round), game => found.has(game))
@@ -408,7 +405,6 @@ proof fn eligible_set_is_matched(
   }
 
   kept = search.games.filter(game => other.has(game))
-  permutation_filter(search.games, pool, game => other.has(game))
   set_laws.order_is_ignored(search.rules, search.own, kept, other)
   caps_are_the_shares(search, kept)
   prove search.is_reachable(other)

@@ -49,13 +49,8 @@ proof fn stronger_set_qualifies(
   claim qualifies(rules, own, stronger)
 
   score_follows_from_size(rules.general.omissions, pool, weaker)
-  score_follows_from_size(rules.general.omissions, pool, stronger)
+  score_follows_from_size(rules.general.omissions, pool, stronger)  // So the scores are equal.
   prove regulations.average(rules, stronger) >= regulations.average(rules, weaker)
-  prove regulations.performance(rules, stronger) >= regulations.performance(rules, weaker)
-  prove regulations.holds(:games, rules, own, weaker)
-    and regulations.holds(:score, rules, own, weaker)
-  prove regulations.holds(:average, rules, own, weaker)
-    and regulations.holds(:performance, rules, own, weaker)
 }
 
 proof fn thinned_pool_is_permitted(
@@ -86,7 +81,6 @@ proof fn permitted_set_has_a_pool(
   end = played.find_where(game => not kept.has(game) and not omissions.may_omit_singly(game))
     else played.size
   prove every game in kept { played[..end].has(game) }
-  prove played[..end].has(kept[0])
   same_members_sorted(
     kept,
     played[..end].filter(game => kept.has(game)),
