@@ -1,0 +1,65 @@
+#!/bin/sh
+# Runs the built program on events that are far too long to try every combination of wins.
+set -eu
+
+differences=$(seq -s, -800 16 800)
+cat > rules.json <<END
+{
+  "general": {
+    "min_games": 9,
+    "min_score": "35/100",
+    "unrated_rating": 1400,
+    "title_holders": {"titles": ["GM", "IM", "FM"], "min_share": "1/2", "min_count": 0},
+    "federations": {
+      "min_foreign": 2, "not_foreign": [], "max_own_share": "3/5", "max_single_share": "2/3"
+    },
+    "omissions": {"wins": true, "later_rounds": true},
+    "rating_differences": [$differences]
+  },
+  "norms": [{
+    "name": "GM", "min_performance": 2600, "min_average": 2380, "rating_floor": 2200,
+    "senior_title_holders": {"titles": ["GM"], "min_share": "1/3", "min_count": 3}
+  }]
+}
+END
+
+# Writes 50 wins. Every fifth is against a GM with the given rating, and the rest are against 1500s.
+write_event() {
+  printf '{"player": "Ada", "federation": "NOR", "rounds": ['
+  for round in $(seq 50); do
+    case $((round % 3)) in 0) federation=NOR ;; 1) federation=SWE ;; 2) federation=DEN ;; esac
+    case $((round % 5)) in
+      0) rating=$1 titles='"GM"' ;;
+      1 | 2) rating=1500 titles='"FM"' ;;
+      *) rating=1500 titles= ;;
+    esac
+    [ "$round" = 1 ] || printf ,
+    printf '{"round": %s, "result": "win", "opponent": ' "$round"
+    printf '{"rating": %s, "titles": [%s], "federation": "%s"}}\n' "$rating" "$titles" "$federation"
+  done
+  printf ']}\n'
+}
+
+# Runs the program, and checks its exit code and that it prints a line with the given text.
+expect() {
+  expected_code=$1 text=$2
+  shift 2
+  code=0
+  "$PROGRAM" "$@" > out 2>&1 || code=$?
+  if [ "$code" != "$expected_code" ] || ! grep -qF -- "$text" out; then
+    echo "$*: expected exit code $expected_code and '$text', but got $code:"
+    cat out
+    exit 1
+  fi
+}
+
+# The ten GMs leave room for just one 1500, who is raised to the floor.
+write_event 2400 > strong.json
+expect 0 'games                   11  at least 9' check rules.json strong.json
+
+write_event 2379 > weak.json
+expect 1 'average rating        2379  at least 2380  1 short' check rules.json weak.json
+expect 0 'GM norm: even a loss is enough' \
+  last-round rules.json weak.json --federation FIN --rating 2500
+
+expect 2 'no such file or folder' check rules.json missing.json
