@@ -12,7 +12,9 @@ pub fn Check.shortfall(self) -> Int {
   max(0, if @condition.is_maximum { @actual - @limit } else { @limit - @actual })
 }
 
-pub fn Check.is_met(self) -> Bool { @shortfall() == 0 }
+pub fn Check.is_met(self) -> Bool {
+  if @condition.is_maximum { @actual <= @limit } else { @actual >= @limit }
+}
 
 // Only `assess` makes one, so its figures and checks are always those of its games.
 pub type Assessment {
@@ -25,15 +27,22 @@ pub fn Assessment.is_norm(self) -> Bool { @checks.all(check => check.is_met()) }
 
 pub fn Assessment.unmet(self) -> List<Check> { @checks.filter(check => not check.is_met()) }
 
+// Says that the figures, and the answer on each condition, are what the regulations give.
+pub spec fn Assessment.is_accurate(self, rules: Rules, own: Federation) -> Bool {
+  opaque
+  @figures.half_points == regulations.half_points(@games)
+    and @figures.average == regulations.average(rules, @games)
+    and @figures.performance == regulations.performance(rules, @games)
+    and @checks.map(check => check.condition) == Condition.all
+    and every check in @checks {
+      check.is_met() == regulations.holds(check.condition, rules, own, @games)
+    }
+}
+
 // Judges exactly these games, of a player from the federation `own`.
 pub fn assess(rules: Rules, own: Federation, games: [Game]) -> Assessment {
   require not games.is_empty()
-  claim result.games == games and result.figures == ratings.figures(rules, games)
-  claim result.checks.map(check => check.condition) == Condition.all
-  claim every check in result.checks {
-    check.is_met() == regulations.holds(check.condition, rules, own, games)
-  }
-
+  claim result.games == games and result.is_accurate(rules, own)
   claim result.is_norm() == regulations.qualifies(rules, own, games)
 
   figures = ratings.figures(rules, games)

@@ -28,35 +28,22 @@ pub spec fn earns_norm(rules: Rules, event: Event, games: [Game]) -> Bool {
 pub fn decide(rules: Rules, event: Event) -> Verdict {
   // A certified norm is a real one.
   claim if result is :norm(set) { earns_norm(rules, event, set.games) }
+  claim if result is :norm(set) { set.is_accurate(rules, event.federation) }
 
   // No norm is missed, and none is longer than the one that's certified.
   claim every games: [Game] {
     if earns_norm(rules, event, games) { result is :norm(set) and set.games.size >= games.size }
   }
 
-  // The minimum is never made up by a forfeit or a bye.
-  claim if result is :norm(set) {
-    set.games.size >= rules.general.min_games
-      and every game in set.games { event.rounds[game.round - 1].result is :win | :draw | :loss }
-  }
-
-  // Whatever the rules say, a bad result from before a game that counts is never hidden.
-  claim if result is :norm(set) {
-    every game in event.played_games() {
-      if game.outcome != :win and set.games.any(later => later.round > game.round) {
-        set.games.has(game)
-      }
-    }
-  }
-
   // A shortfall is explained on all the games, and on no set that the rules forbid.
   claim if result is :no_norm(shortfall) {
-    shortfall.all_games == assess(rules, event.federation, event.played_games())
-      and if shortfall.closest is some(set) {
-        is_permitted(rules.general.omissions, event, set.games)
-      } else {
-        true
-      }
+    shortfall.all_games.games == event.played_games()
+      and shortfall.all_games.is_accurate(rules, event.federation)
+  }
+
+  claim if result is :no_norm(shortfall) and shortfall.closest is some(set) {
+    is_permitted(rules.general.omissions, event, set.games)
+      and set.is_accurate(rules, event.federation)
   }
 
   played = event.played_games()
@@ -66,11 +53,46 @@ pub fn decide(rules: Rules, event: Event) -> Verdict {
   all_games = assess(rules, event.federation, played)
   if all_games.is_norm() { return :norm(all_games) }
 
-  sets = candidates(rules, event).map(games => assess(rules, event.federation, games))
+  sets = assess_candidates(rules, event)
   if best_norm(sets) is some(set) { return :norm(set) }
 
   closer = sets.filter(set => distance(set) < distance(all_games))
   :no_norm(Shortfall { all_games, closest: closer.min_by(set => distance(set)) })
+}
+
+pub proof fn nothing_is_padded_or_hidden(rules: Rules, event: Event) {
+  spec verdict = decide(rules, event)
+
+  // The minimum is never made up by a forfeit or a bye.
+  claim if verdict is :norm(set) {
+    set.games.size >= rules.general.min_games
+      and every game in set.games { event.rounds[game.round - 1].result is :win | :draw | :loss }
+  }
+
+  // Whatever the rules say, a bad result from before a game that counts is never hidden.
+  claim if verdict is :norm(set) {
+    every game in event.played_games() {
+      if game.outcome != :win and set.games.any(later => later.round > game.round) {
+        set.games.has(game)
+      }
+    }
+  }
+}
+
+fn assess_candidates(rules: Rules, event: Event) -> List<Assessment> {
+  claim every set in result {
+    is_permitted(rules.general.omissions, event, set.games)
+      and set.is_accurate(rules, event.federation)
+      and set.is_norm() == qualifies(rules, event.federation, set.games)
+  }
+
+  claim every games: [Game] {
+    if earns_norm(rules, event, games) {
+      any set in result { set.is_norm() and set.games.size == games.size }
+    }
+  }
+
+  candidates(rules, event).map(games => assess(rules, event.federation, games))
 }
 
 // A longer norm is worth more, since a title needs a total number of games.
