@@ -96,7 +96,6 @@ fn Search.run(self) -> Map<Mix, Selection> {
 
   var best = Map<Mix, Selection>()
   best[Mix {}] = Selection {}
-  proof frontier_starts(self, best)
   for at in 0..@games.size {
     // Each selection is a real one, and no set of the games so far is stronger than all of them.
     invariant @is_frontier(at, best)

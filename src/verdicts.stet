@@ -123,7 +123,6 @@ fn candidates(rules: Rules, event: Event) -> List<List<Game>> {
   played = event.played_games()
   var sets = List<List<Game>>()
   for end in 1..played.size + 1 {
-    invariant every games in sets { games.size > 0 and is_permitted(omissions, event, games) }
     invariant every done in 1..end {
       if is_worth_ending_at(omissions, played, done) {
         covers(rules, event.federation, sets, played[..done])

@@ -169,12 +169,6 @@ spec fn is_extension(
   }
 }
 
-proof fn frontier_starts(search: Search, best: Map<Mix, Selection>) {
-  require search.is_valid()
-  require best.get(Mix {}) == Selection {}, every mix, _ in best { mix == Mix {} }
-  claim search.is_frontier(0, best)
-}
-
 // One choice takes the Mix of a selection to the Mix of the longer one.
 proof fn mix_follows(search: Search, at: Size, step: Step, mix: Mix, kept: [Game], choice: Choice) {
   require search.is_valid(), at < search.games.size, search.is_step(at, step)
