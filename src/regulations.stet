@@ -21,6 +21,12 @@ pub spec fn qualifies(rules: Rules, own: Federation, games: [Game]) -> Bool {
   games.size > 0 and every condition: Condition { holds(condition, rules, own, games) }
 }
 
+// Says that there are enough games, against the right opponents. Only the score and the ratings can
+// then keep them from being a norm.
+pub spec fn is_contender(rules: Rules, own: Federation, games: [Game]) -> Bool {
+  games.size > 0 and holds(:games, rules, own, games) and has_mix(rules, own, games)
+}
+
 // Says that the opponents have the titles and federations that the norm needs.
 pub spec fn has_mix(rules: Rules, own: Federation, games: [Game]) -> Bool {
   holds(:title_holders, rules, own, games)

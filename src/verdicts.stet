@@ -3,7 +3,7 @@ part proofs/verdicts
 
 import ./assessments { Assessment, assess }
 import ./events { Event, Federation, Game }
-import ./regulations { is_permitted, qualifies }
+import ./regulations { is_contender, is_permitted, performance, qualifies }
 import ./rules { Omissions, Rules }
 import ./search
 
@@ -35,6 +35,13 @@ pub fn decide(rules: Rules, event: Event) -> Verdict {
     if earns_norm(rules, event, games) { result is :norm(set) and set.games.size >= games.size }
   }
 
+  // Of the norms that are as long, none has a higher performance.
+  claim every games: [Game] {
+    if earns_norm(rules, event, games) and result is :norm(set) and set.games.size == games.size {
+      set.figures.performance >= performance(rules, games)
+    }
+  }
+
   // A shortfall is explained on all the games, and on no set that the rules forbid.
   claim if result is :no_norm(shortfall) {
     shortfall.all_games.games == event.played_games()
@@ -47,7 +54,7 @@ pub fn decide(rules: Rules, event: Event) -> Verdict {
   }
 
   played = event.played_games()
-  proof permitted_sets_are_no_longer(rules.general.omissions, event, played)
+  proof other_sets_are_shorter(rules.general.omissions, event, played)
   if played.is_empty() { return :no_games }
 
   all_games = assess(rules, event.federation, played)
@@ -88,7 +95,11 @@ fn assess_candidates(rules: Rules, event: Event) -> List<Assessment> {
 
   claim every games: [Game] {
     if earns_norm(rules, event, games) {
-      any set in result { set.is_norm() and set.games.size == games.size }
+      any set in result {
+        set.is_norm()
+          and set.games.size == games.size
+          and set.figures.performance >= performance(rules, games)
+      }
     }
   }
 
@@ -99,7 +110,12 @@ fn assess_candidates(rules: Rules, event: Event) -> List<Assessment> {
 fn best_norm(sets: [Assessment]) -> Assessment? {
   claim if result is some(best) { sets.has(best) and best.is_norm() }
   claim every set in sets {
-    if set.is_norm() { result is some(best) and best.games.size >= set.games.size }
+    if set.is_norm() {
+      result is some(best)
+        and best.games.size >= set.games.size
+        and (best.games.size > set.games.size
+          or best.figures.performance >= set.figures.performance)
+    }
   }
 
   sets.filter(set => set.is_norm()).max_by(set => (set.games.size, set.figures.performance))
@@ -112,8 +128,9 @@ fn candidates(rules: Rules, event: Event) -> List<List<Game>> {
   }
 
   claim every games: [Game] {
-    if earns_norm(rules, event, games) {
-      has_norm_of_size(rules, event.federation, result, games.size)
+    if is_contender(rules, event.federation, games)
+        and is_permitted(rules.general.omissions, event, games) {
+      has_match(rules, event.federation, result, games)
     }
   } by {
     permitted_set_has_a_pool(rules.general.omissions, event, event.played_games(), games)
@@ -153,8 +170,8 @@ fn strongest_sets(rules: Rules, own: Federation, pool: [Game]) -> List<List<Game
   var sets = List<List<Game>>()
   for size in 1..pool.size + 1 {
     invariant every other: [Game] {
-      if other.size < size and is_norm_from(rules, own, pool, other) {
-        has_norm_of_size(rules, own, sets, other.size)
+      if other.size < size and is_contender_from(rules, own, pool, other) {
+        has_match(rules, own, sets, other)
       }
     }
 
@@ -162,11 +179,12 @@ fn strongest_sets(rules: Rules, own: Federation, pool: [Game]) -> List<List<Game
 
     found = search.strongest_set(rules, own, pool, size) else continue
     prove every other: [Game] {
-      if other.size == size and is_norm_from(rules, own, pool, other) {
-        qualifies(rules, own, found)
+      if other.size == size and is_contender_from(rules, own, pool, other) {
+        is_as_strong(rules, own, found, other)
       }
     } by {
-      stronger_set_qualifies(rules, own, pool, other, found)
+      score_follows_from_size(rules.general.omissions, pool, other)
+      score_follows_from_size(rules.general.omissions, pool, found)  // So the scores are equal.
     }
 
     sets.push(found)

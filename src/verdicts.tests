@@ -48,6 +48,17 @@ test "the longest norm is certified" {
   expect gm_verdict(lines).rounds() == [1, 2, 3, 4, 5, 6, 7, 8, 9, 10]
 }
 
+test "of two norms that are as long, the one with the higher performance is certified" {
+  // Ten games would need a fourth GM, so round 1 or round 10 has to go. The first nine give 2607.
+  first_nine = bare_norm()[..8] + ["draw 2600 DEN GM"]
+  lower = first_nine + ["draw 2680 FIN IM"]   // The last nine give 2606.
+  higher = first_nine + ["draw 2698 FIN IM"]  // The last nine give 2608.
+  expect unmet_without(each(lower, higher), round: each(1, 10)) == []
+
+  expect gm_verdict(lower).rounds() == [1, 2, 3, 4, 5, 6, 7, 8, 9]
+  expect gm_verdict(higher).rounds() == [2, 3, 4, 5, 6, 7, 8, 9, 10]
+}
+
 test "conditions that only hold on different sets aren't a norm" {
   // With round 7 there are three GMs, and without it the average is high enough.
   var lines = bare_norm() + ["win 2520 SWE IM"]

@@ -1,19 +1,27 @@
 // Why the candidates are enough. Every permitted set is some first part of the event without some
-// wins, and the strongest set of that size from that part is then a norm too.
+// wins, and the strongest set of that size from that part does at least as well.
 part of verdicts
 
-spec fn is_norm_from(rules: Rules, own: Federation, pool: [Game], games: [Game]) -> Bool {
-  search.is_thinned(rules.general.omissions, pool, games) and qualifies(rules, own, games)
+spec fn is_contender_from(rules: Rules, own: Federation, pool: [Game], games: [Game]) -> Bool {
+  search.is_thinned(rules.general.omissions, pool, games) and is_contender(rules, own, games)
 }
 
-spec fn has_norm_of_size(rules: Rules, own: Federation, sets: [List<Game>], size: Int) -> Bool {
-  any games in sets { games.size == size and qualifies(rules, own, games) }
+// Says that `found` is a contender with the same size and score as `other`, and no lower ratings.
+spec fn is_as_strong(rules: Rules, own: Federation, found: [Game], other: [Game]) -> Bool {
+  is_contender(rules, own, found)
+    and found.size == other.size
+    and regulations.half_points(found) == regulations.half_points(other)
+    and regulations.adjusted_total(rules, found) >= regulations.adjusted_total(rules, other)
 }
 
-// Says that for each norm that the pool holds, `sets` has one that's as long.
+spec fn has_match(rules: Rules, own: Federation, sets: [List<Game>], other: [Game]) -> Bool {
+  any found in sets { is_as_strong(rules, own, found, other) }
+}
+
+// Says that for each contender that the pool holds, `sets` has one that's as strong.
 spec fn covers(rules: Rules, own: Federation, sets: [List<Game>], pool: [Game]) -> Bool {
   every games: [Game] {
-    if is_norm_from(rules, own, pool, games) { has_norm_of_size(rules, own, sets, games.size) }
+    if is_contender_from(rules, own, pool, games) { has_match(rules, own, sets, games) }
   }
 }
 
@@ -36,21 +44,15 @@ proof fn wins_are_removed(pool: [Game], kept: [Game], end: Int) {
   if end > 0 { wins_are_removed(pool, kept, end - 1) }
 }
 
-proof fn stronger_set_qualifies(
-  rules: Rules,
-  own: Federation,
-  pool: [Game],
-  weaker: [Game],
-  stronger: [Game],
-) {
-  require is_norm_from(rules, own, pool, weaker), search.is_eligible(rules, own, pool, stronger)
-  require stronger.size == weaker.size
-  require regulations.adjusted_total(rules, stronger) >= regulations.adjusted_total(rules, weaker)
-  claim qualifies(rules, own, stronger)
+proof fn stronger_set_does_as_well(rules: Rules, own: Federation, found: [Game], other: [Game]) {
+  about is_as_strong(rules, own, found, other)
 
-  score_follows_from_size(rules.general.omissions, pool, weaker)
-  score_follows_from_size(rules.general.omissions, pool, stronger)  // So the scores are equal.
-  prove regulations.average(rules, stronger) >= regulations.average(rules, weaker)
+  require is_as_strong(rules, own, found, other)
+
+  claim performance(rules, found) >= performance(rules, other)
+  claim if qualifies(rules, own, other) { qualifies(rules, own, found) }
+
+  prove regulations.average(rules, found) >= regulations.average(rules, other)
 }
 
 proof fn thinned_pool_is_permitted(
@@ -90,11 +92,14 @@ proof fn permitted_set_has_a_pool(
     and search.is_thinned(omissions, played[..end], kept)
 }
 
-proof fn permitted_sets_are_no_longer(omissions: Omissions, event: Event, played: [Game]) {
+proof fn other_sets_are_shorter(omissions: Omissions, event: Event, played: [Game]) {
   require played == event.played_games()
   claim every kept: [Game] {
-    if is_permitted(omissions, event, kept) { kept.size <= played.size }
+    if is_permitted(omissions, event, kept) { kept.size < played.size or kept == played }
   } by {
     pigeonhole(kept, game => game, played)
+    if kept.size == played.size {
+      same_members_sorted(kept, played, (a, b) => a.round < b.round)
+    }
   }
 }
