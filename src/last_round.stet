@@ -1,10 +1,22 @@
 // Works out what the last round must bring, against a proposed opponent.
-import ./events { Event, Opponent, Outcome }
+part proofs/last_round
+
+import ./events { Event, Federation, Game, Opponent, Outcome }
+import ./regulations { qualifies }
 import ./rules { Rules }
-import ./verdicts { Verdict, decide }
+import ./set_laws
+import ./verdicts { Verdict, decide, earns_norm }
 
 // The verdict on the whole event, for each way that the last round can go.
-pub data Outlook { won: Verdict, drawn: Verdict, lost: Verdict, unplayed: Verdict }
+pub type Outlook {
+  pub readonly won: Verdict,
+  pub readonly drawn: Verdict,
+  pub readonly lost: Verdict,
+  pub readonly unplayed: Verdict,
+}
+  // A player never loses the norm by doing better.
+  claim if @lost.is_norm() { @drawn.is_norm() }
+  claim if @drawn.is_norm() { @won.is_norm() }
 
 // The event lists the rounds so far, and the proposed game comes after them.
 pub fn outlook(rules: Rules, event: Event, opponent: Opponent) -> Outlook {
@@ -14,6 +26,8 @@ pub fn outlook(rules: Rules, event: Event, opponent: Opponent) -> Outlook {
 
   claim result.unplayed == decide(rules, event)
 
+  proof better_result_keeps_the_norm(rules, event, opponent, :loss, :draw)
+  proof better_result_keeps_the_norm(rules, event, opponent, :draw, :win)
   Outlook {
     won: decide(rules, event.followed_by(:win, opponent)),
     drawn: decide(rules, event.followed_by(:draw, opponent)),
@@ -36,6 +50,13 @@ pub fn Outlook.needed(self) -> Outcome? {
   claim every outcome: Outcome {
     if @after(outcome).is_norm() {
       result is some(needed) and needed.half_points <= outcome.half_points
+    }
+  }
+
+  // Any better result brings it too.
+  claim every outcome: Outcome {
+    if result is some(needed) and outcome.half_points >= needed.half_points {
+      @after(outcome).is_norm()
     }
   }
 

@@ -1,8 +1,9 @@
-// How the regulations' counts and totals change when games are added or reordered. The proof that
-// the search misses no norm rests on these.
+// How the regulations' counts and totals change when games are added, reordered or improved. The
+// proofs that no norm is missed, and that a better result never costs one, rest on these.
 import ./events { Federation, Game }
 import ./regulations {
-  adjusted_total, foreign_federations, games_against, has_mix, is_foreign, rating, rating_total,
+  adjusted_total, average, foreign_federations, games_against, half_points, has_mix, is_foreign,
+  performance, rating, rating_total, rounded,
 }
 import ./rules { Rules }
 
@@ -17,6 +18,26 @@ pub proof fn adjusted_total_grows(rules: Rules, games: [Game], game: Game) {
   claim adjusted_total(rules, games + [game])
     == rating(rules, game)
       + max(adjusted_total(rules, games), rating_total(rules, games) + raise(rules, game))
+}
+
+// With the same number of games, a higher score or higher ratings never lower the performance.
+pub proof fn performance_is_monotonic(rules: Rules, weaker: [Game], stronger: [Game]) {
+  require weaker.size == stronger.size > 0, half_points(weaker) <= half_points(stronger)
+  require adjusted_total(rules, weaker) <= adjusted_total(rules, stronger)
+  claim average(rules, weaker) <= average(rules, stronger)
+  claim performance(rules, weaker) <= performance(rules, stronger)
+
+  size = weaker.size
+  prove 0 <= half_points(weaker) and half_points(stronger) <= 2 * size
+  rounding_keeps_order(adjusted_total(rules, weaker), adjusted_total(rules, stronger), size)
+  rounding_keeps_order(100 * half_points(weaker), 100 * half_points(stronger), 2 * size)
+  prove 0 <= rounded(100 * half_points(weaker), 2 * size)
+  prove rounded(100 * half_points(stronger), 2 * size) <= 100
+}
+
+proof fn rounding_keeps_order(low: Int, high: Int, divisor: Int) {
+  require low <= high, divisor > 0
+  claim rounded(low, divisor) <= rounded(high, divisor)
 }
 
 pub proof fn same_size(a: [Federation], b: [Federation]) {

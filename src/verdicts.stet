@@ -6,6 +6,7 @@ import ./events { Event, Federation, Game }
 import ./regulations { is_contender, is_permitted, performance, qualifies }
 import ./rules { Omissions, Rules }
 import ./search
+import ./set_laws
 
 pub type Verdict =
   | norm(Assessment)  // The qualifying set that has the most games.

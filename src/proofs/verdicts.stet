@@ -52,7 +52,7 @@ proof fn stronger_set_does_as_well(rules: Rules, own: Federation, found: [Game],
   claim performance(rules, found) >= performance(rules, other)
   claim if qualifies(rules, own, other) { qualifies(rules, own, found) }
 
-  prove regulations.average(rules, found) >= regulations.average(rules, other)
+  set_laws.performance_is_monotonic(rules, other, found)
 }
 
 proof fn thinned_pool_is_permitted(
