@@ -27,16 +27,22 @@ pub fn Assessment.is_norm(self) -> Bool { @checks.all(check => check.is_met()) }
 
 pub fn Assessment.unmet(self) -> List<Check> { @checks.filter(check => not check.is_met()) }
 
-// Says that the figures, and the answer on each condition, are what the regulations give.
+// Says that the count, the limit, the answer and the shortfall are what the regulations give.
+pub spec fn Check.is_accurate(self, rules: Rules, own: Federation, games: [Game]) -> Bool {
+  @actual == regulations.actual(@condition, rules, own, games)
+    and @limit == regulations.limit(@condition, rules, games.size)
+    and @is_met() == regulations.holds(@condition, rules, own, games)
+    and @shortfall() == regulations.shortfall(@condition, rules, own, games)
+}
+
+// Says that the figures, and the check of each condition, are what the regulations give.
 pub spec fn Assessment.is_accurate(self, rules: Rules, own: Federation) -> Bool {
   opaque
   @figures.half_points == regulations.half_points(@games)
     and @figures.average == regulations.average(rules, @games)
     and @figures.performance == regulations.performance(rules, @games)
     and @checks.map(check => check.condition) == Condition.all
-    and every check in @checks {
-      check.is_met() == regulations.holds(check.condition, rules, own, @games)
-    }
+    and every check in @checks { check.is_accurate(rules, own, @games) }
 }
 
 // Judges exactly these games, of a player from the federation `own`.
@@ -61,7 +67,7 @@ fn judge(
   proved require figures.average == regulations.average(rules, games)
   proved require figures.performance == regulations.performance(rules, games)
   claim result.condition == condition
-  claim result.is_met() == regulations.holds(condition, rules, own, games)
+  claim result.is_accurate(rules, own, games)
 
   general = rules.general
   actual = match condition {
@@ -84,9 +90,7 @@ fn holders(quota: TitleQuota, games: [Game]) -> Int {
 }
 
 fn most_from_one_federation(games: [Game]) -> Int {
-  claim every game in games { games_against(game.opponent.federation, games) <= result }
-  claim games.is_empty()
-    or any game in games { games_against(game.opponent.federation, games) == result }
+  claim result == regulations.most_from_one_federation(games)
 
   games.map(game => games_against(game.opponent.federation, games)).max() else 0
 }

@@ -58,6 +58,63 @@ pub spec fn holds(condition: Condition, rules: Rules, own: Federation, games: [G
   }
 }
 
+// What a certificate gives for a condition, beside its limit. A score is in half points.
+pub spec fn actual(condition: Condition, rules: Rules, own: Federation, games: [Game]) -> Int {
+  match condition {
+    :games => games.size
+    :score => half_points(games)
+    :title_holders => holders(rules.general.title_holders, games)
+    :senior_title_holders => holders(rules.norm.senior_title_holders, games)
+    :foreign_federations => foreign_federations(rules, own, games).size
+    :own_federation => games_against(own, games)
+    :single_federation => most_from_one_federation(games)
+    :average => average(rules, games)
+    :performance => performance(rules, games)
+  }
+}
+
+// The least or the most that a condition allows, in a set of that many games.
+pub spec fn limit(condition: Condition, rules: Rules, size: Size) -> Int {
+  general = rules.general
+  match condition {
+    :games => general.min_games
+    :score => fewest(general.min_score, 2 * size)
+    :title_holders => fewest_holders(general.title_holders, size)
+    :senior_title_holders => fewest_holders(rules.norm.senior_title_holders, size)
+    :foreign_federations => general.federations.min_foreign
+    :own_federation => most(general.federations.max_own_share, size)
+    :single_federation => most(general.federations.max_single_share, size)
+    :average => rules.norm.min_average
+    :performance => rules.norm.min_performance
+  }
+}
+
+// How far the games are from meeting a condition.
+pub spec fn shortfall(condition: Condition, rules: Rules, own: Federation, games: [Game]) -> Int {
+  if holds(condition, rules, own, games) { return 0 }
+  (actual(condition, rules, own, games) - limit(condition, rules, games.size)).abs()
+}
+
+spec fn fewest(share: Share, total: Int) -> Int {
+  claim if total >= 0 {
+    is_at_least(result, share, total) and not is_at_least(result - 1, share, total)
+  }
+
+  (total * share.parts + share.whole - 1) / share.whole
+}
+
+spec fn most(share: Share, total: Int) -> Int {
+  claim if total >= 0 {
+    is_at_most(result, share, total) and not is_at_most(result + 1, share, total)
+  }
+
+  total * share.parts / share.whole
+}
+
+spec fn fewest_holders(quota: TitleQuota, size: Int) -> Int {
+  max(quota.min_count, fewest(quota.min_share, size))
+}
+
 spec fn is_at_least(count: Int, share: Share, total: Int) -> Bool {
   count * share.whole >= total * share.parts
 }
@@ -77,6 +134,14 @@ pub spec fn holders(quota: TitleQuota, games: [Game]) -> Int {
 
 pub spec fn games_against(federation: Federation, games: [Game]) -> Int {
   games.count(game => game.opponent.federation == federation)
+}
+
+pub spec fn most_from_one_federation(games: [Game]) -> Int {
+  claim every game in games { games_against(game.opponent.federation, games) <= result }
+  claim games.size == 0
+    or any game in games { games_against(game.opponent.federation, games) == result }
+
+  games.map(game => games_against(game.opponent.federation, games)).max() else 0
 }
 
 // Lists each foreign federation that the player met, once.

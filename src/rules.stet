@@ -1,6 +1,7 @@
 // The tables that define a norm. The officer supplies all of them, and none is built in.
 import json { Json }
 import ./events { Federation, Game, Opponent, Rating, Title }
+import ./regulations
 
 pub type Count = Int where it >= 0
 
@@ -107,6 +108,8 @@ pub table Condition    | is_maximum: Bool {
 
 // Returns a condition's minimum or maximum for a set of that many games. A score is in half points.
 pub fn Rules.limit(self, condition: Condition, games: Size) -> Int {
+  claim result == regulations.limit(condition, self, games)
+
   match condition {
     :games => @general.min_games
     :score => @general.min_score.rounded_up(2 * games)
