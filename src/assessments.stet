@@ -38,9 +38,7 @@ pub spec fn Check.is_accurate(self, rules: Rules, own: Federation, games: [Game]
 // Says that the figures, and the check of each condition, are what the regulations give.
 pub spec fn Assessment.is_accurate(self, rules: Rules, own: Federation) -> Bool {
   opaque
-  @figures.half_points == regulations.half_points(@games)
-    and @figures.average == regulations.average(rules, @games)
-    and @figures.performance == regulations.performance(rules, @games)
+  @figures.is_accurate(rules, @games)
     and @checks.map(check => check.condition) == Condition.all
     and every check in @checks { check.is_accurate(rules, own, @games) }
 }
@@ -63,9 +61,7 @@ fn judge(
   games: [Game],
   figures: Figures,
 ) -> Check {
-  proved require not games.is_empty() and figures.half_points == regulations.half_points(games)
-  proved require figures.average == regulations.average(rules, games)
-  proved require figures.performance == regulations.performance(rules, games)
+  proved require not games.is_empty() and figures.is_accurate(rules, games)
   claim result.condition == condition
   claim result.is_accurate(rules, own, games)
 

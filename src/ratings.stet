@@ -16,11 +16,28 @@ pub data Figures {
 
 pub type Percent = Int where 0 <= it <= 100
 
+// Says that each figure is what the regulations give for these games.
+pub spec fn Figures.is_accurate(self, rules: Rules, games: [Game]) -> Bool {
+  @half_points == regulations.half_points(games)
+    and @percent == regulations.percent(games)
+    and is_right_adjustment(rules, games, @adjustment)
+    and @average == regulations.average(rules, games)
+    and @performance == regulations.performance(rules, games)
+}
+
+// Says that the adjustment names the right round and ratings, and is none only if none is due.
+pub spec fn is_right_adjustment(rules: Rules, games: [Game], adjustment: Adjustment?) -> Bool {
+  raised = adjustment else return not games.any(game => regulations.is_below_floor(rules, game))
+  rules.norm.rating_floor == raised.to and any game in games {
+    regulations.is_raised(rules, games, game)
+      and raised.round == game.round
+      and raised.from == regulations.rating(rules, game)
+  }
+}
+
 pub fn figures(rules: Rules, games: [Game]) -> Figures {
   require not games.is_empty()
-  claim result.half_points == regulations.half_points(games)
-  claim result.average == regulations.average(rules, games)
-  claim result.performance == regulations.performance(rules, games)
+  claim result.is_accurate(rules, games)
 
   half_points = games.sum(game => game.outcome.half_points)
   percent = Percent(divide_rounding(100 * half_points, 2 * games.size))
@@ -35,8 +52,10 @@ pub fn figures(rules: Rules, games: [Game]) -> Figures {
 }
 
 fn floor_adjustment(rules: Rules, games: [Game]) -> Adjustment? {
+  claim is_right_adjustment(rules, games, result)
+
   floor = try rules.norm.rating_floor
-  weakest = try games.min_by(game => rules.rating_of(game.opponent))
+  weakest = try games.min_by(game => (rules.rating_of(game.opponent), game.round))
   lowest = rules.rating_of(weakest.opponent)
   if lowest < floor { Adjustment { round: weakest.round, from: lowest, to: floor } } else { none }
 }

@@ -36,6 +36,11 @@ test "only the lowest rating is raised to the floor" {
   expect result.average == 2200
 }
 
+test "of equal lowest ratings the earliest round's is raised, however the games are listed" {
+  played = games(["draw 2600 SWE", "win 1900 SWE", "loss 1900 DEN", "win 1900 FIN"])
+  expect figures(sample_rules("GM"), each(played, played.reversed())).adjustment?.round == 2
+}
+
 test "a rating at the floor isn't raised, and nor is any if there's no floor" {
   expect gm_figures(["win 2200 SWE"]).adjustment is none
 

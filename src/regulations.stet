@@ -200,6 +200,19 @@ spec fn lowest_rating(rules: Rules, games: [Game]) -> Int? {
   min(before, rating(rules, last))
 }
 
+// Says that this is the game whose rating is raised: the lowest, if that's below the floor, and the
+// earliest round's if several are as low.
+pub spec fn is_raised(rules: Rules, games: [Game], game: Game) -> Bool {
+  is_below_floor(rules, game) and games.has(game) and every other in games {
+    rating(rules, game) < rating(rules, other)
+      or (rating(rules, game) == rating(rules, other) and game.round <= other.round)
+  }
+}
+
+pub spec fn is_below_floor(rules: Rules, game: Game) -> Bool {
+  rules.norm.rating_floor is some(floor) and rating(rules, game) < floor
+}
+
 // A quotient, to the nearest whole number. A half goes up.
 pub spec fn rounded(dividend: Int, divisor: Int) -> Int {
   claim if dividend >= 0 and divisor > 0 {
@@ -213,7 +226,8 @@ pub spec fn average(rules: Rules, games: [Game]) -> Int {
   rounded(adjusted_total(rules, games), games.size)
 }
 
+pub spec fn percent(games: [Game]) -> Int { rounded(100 * half_points(games), 2 * games.size) }
+
 pub spec fn performance(rules: Rules, games: [Game]) -> Int {
-  percent = rounded(100 * half_points(games), 2 * games.size)
-  average(rules, games) + (rules.general.rating_differences.get(percent) else 0)
+  average(rules, games) + (rules.general.rating_differences.get(percent(games)) else 0)
 }
