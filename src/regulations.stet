@@ -95,6 +95,23 @@ pub spec fn shortfall(condition: Condition, rules: Rules, own: Federation, games
   (actual(condition, rules, own, games) - limit(condition, rules, games.size)).abs()
 }
 
+pub spec fn unmet_count(rules: Rules, own: Federation, games: [Game]) -> Int {
+  opaque
+  Condition.all.count(condition => not holds(condition, rules, own, games))
+}
+
+pub spec fn total_shortfall(rules: Rules, own: Federation, games: [Game]) -> Int {
+  opaque
+  Condition.all.sum(condition => shortfall(condition, rules, own, games))
+}
+
+// Says that `games` fails fewer conditions than `other`, or as many by a smaller total.
+pub spec fn is_closer(rules: Rules, own: Federation, games: [Game], other: [Game]) -> Bool {
+  unmet_count(rules, own, games) < unmet_count(rules, own, other)
+    or (unmet_count(rules, own, games) == unmet_count(rules, own, other)
+      and total_shortfall(rules, own, games) < total_shortfall(rules, own, other))
+}
+
 spec fn fewest(share: Share, total: Int) -> Int {
   claim if total >= 0 {
     is_at_least(result, share, total) and not is_at_least(result - 1, share, total)

@@ -83,7 +83,7 @@ fn summary(verdict: Verdict) -> Text {
       "norm on {set.games.size.with_noun("game", "games")}, performance {set.figures.performance}"
     :no_games => "no norm: no games were played"
     :no_norm(shortfall) => {
-      set = shortfall.closest else shortfall.all_games
+      set = shortfall.nearest()
       reasons = set.unmet().map(check => "{label(check.condition)} {shortfall_text(check)}")
       "no norm: on {set.games.size.with_noun("game", "games")}, {reasons.join(", ")}"
     }

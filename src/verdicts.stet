@@ -1,10 +1,10 @@
 // Decides whether an event is a norm, trying every omission that the rules permit.
 part proofs/verdicts
 
-import ./assessments { Assessment, assess }
+import ./assessments { Assessment, Check, assess }
 import ./events { Event, Federation, Game }
-import ./regulations { is_contender, is_permitted, performance, qualifies }
-import ./rules { Omissions, Rules }
+import ./regulations { is_closer, is_contender, is_permitted, performance, qualifies }
+import ./rules { Condition, Omissions, Rules }
 import ./search
 import ./set_laws
 
@@ -19,11 +19,19 @@ pub data Shortfall {
   closest: Assessment?,
 }
 
+// Returns whichever of its sets is closer to a norm.
+pub fn Shortfall.nearest(self) -> read Assessment { @closest else @all_games }
+
 pub fn Verdict.is_norm(self) -> Bool { self is :norm(_) }
 
 // Says that these games are a norm, and that the rules permit leaving out the event's others.
 pub spec fn earns_norm(rules: Rules, event: Event, games: [Game]) -> Bool {
   qualifies(rules, event.federation, games) and is_permitted(rules.general.omissions, event, games)
+}
+
+pub spec fn is_permitted_contender(rules: Rules, event: Event, games: [Game]) -> Bool {
+  is_contender(rules, event.federation, games)
+    and is_permitted(rules.general.omissions, event, games)
 }
 
 pub fn decide(rules: Rules, event: Event) -> Verdict {
@@ -53,6 +61,21 @@ pub fn decide(rules: Rules, event: Event) -> Verdict {
     is_permitted(rules.general.omissions, event, set.games)
       and set.is_accurate(rules, event.federation)
   }
+
+  // A second set is shown only if it's closer, and no contender is closer than what's shown.
+  claim if result is :no_norm(shortfall) and shortfall.closest is some(set) {
+    is_contender(rules, event.federation, set.games)
+      and is_closer(rules, event.federation, set.games, event.played_games())
+  }
+
+  claim every games: [Game] {
+    if is_permitted_contender(rules, event, games) and result is :no_norm(shortfall) {
+      not is_closer(rules, event.federation, games, shortfall.nearest().games)
+    }
+  }
+
+  // A player who has played is always told why there's no norm.
+  claim (result is :no_games) == event.played_games().is_empty()
 
   played = event.played_games()
   proof other_sets_are_shorter(rules.general.omissions, event, played)
@@ -91,6 +114,7 @@ fn assess_candidates(rules: Rules, event: Event) -> List<Assessment> {
   claim every set in result {
     is_permitted(rules.general.omissions, event, set.games)
       and set.is_accurate(rules, event.federation)
+      and is_contender(rules, event.federation, set.games)
       and set.is_norm() == qualifies(rules, event.federation, set.games)
   }
 
@@ -101,6 +125,12 @@ fn assess_candidates(rules: Rules, event: Event) -> List<Assessment> {
           and set.games.size == games.size
           and set.figures.performance >= performance(rules, games)
       }
+    }
+  }
+
+  claim every games: [Game] {
+    if is_permitted_contender(rules, event, games) {
+      any set in result { not is_closer(rules, event.federation, games, set.games) }
     }
   }
 
@@ -124,13 +154,10 @@ fn best_norm(sets: [Assessment]) -> Assessment? {
 
 // Returns the strongest set of each size, for each place where the event may be cut short.
 fn candidates(rules: Rules, event: Event) -> List<List<Game>> {
-  claim every games in result {
-    games.size > 0 and is_permitted(rules.general.omissions, event, games)
-  }
+  claim every games in result { is_permitted_contender(rules, event, games) }
 
   claim every games: [Game] {
-    if is_contender(rules, event.federation, games)
-        and is_permitted(rules.general.omissions, event, games) {
+    if is_permitted_contender(rules, event, games) {
       has_match(rules, event.federation, result, games)
     }
   } by {
@@ -162,9 +189,7 @@ fn candidates(rules: Rules, event: Event) -> List<List<Game>> {
 
 fn strongest_sets(rules: Rules, own: Federation, pool: [Game]) -> List<List<Game>> {
   proved require pool.all_distinct(game => game.round)
-  claim every games in result {
-    games.size > 0 and search.is_thinned(rules.general.omissions, pool, games)
-  }
+  claim every games in result { is_contender_from(rules, own, pool, games) }
 
   claim covers(rules, own, result, pool)
 
@@ -201,5 +226,16 @@ fn is_worth_ending_at(omissions: Omissions, played: [Game], end: Size) -> Bool {
 
 // How far a set is from a norm: by how many conditions, and then by how much in all.
 fn distance(set: Assessment) -> (Int, Int) {
+  claim every rules: Rules {
+    every own: Federation {
+      if set.is_accurate(rules, own) {
+        result.0 == regulations.unmet_count(rules, own, set.games)
+          and result.1 == regulations.total_shortfall(rules, own, set.games)
+      }
+    }
+  } by {
+    checks_add_up(rules, own, set.games, set.checks)
+  }
+
   (set.unmet().size, set.checks.sum(check => check.shortfall()))
 }

@@ -88,6 +88,24 @@ test "a shortfall shows the set that comes closest" {
   expect shortfall.closest?.figures.performance == 2599
 }
 
+fn closest_rounds(lines: [Str]) -> List<Int>? {
+  :no_norm(shortfall) = gm_verdict(lines) else panic("these games aren't a norm")
+  shortfall.closest.map(set => set.games.map(game => game.round))
+}
+
+test "a set that fails fewer conditions is closer, even if it fails them by more" {
+  // All ten games are short of a GM and 21 points of performance. Without round 10 they're short
+  // of 54 points, and without round 1 of 27.
+  lines = bare_norm()[..8] + ["loss 2540 DEN GM", "win 2440 FIN IM"]
+  expect closest_rounds(lines) == [2, 3, 4, 5, 6, 7, 8, 9, 10]
+}
+
+test "no second set is shown unless it's closer than all the games" {
+  // With a fourth GM, only those 21 points are missing.
+  expect closest_rounds(bare_norm()[..8] + ["loss 2540 DEN GM", "win 2440 FIN GM"]) is none
+  expect closest_rounds(bare_norm()[..8] + ["loss 2540 DEN GM"]) is none
+}
+
 test "an event with no games has nothing to judge" {
   expect gm_verdict([]) is :no_games
   expect gm_verdict(["bye", "forfeit_win 2600 SWE GM"]) is :no_games

@@ -55,6 +55,39 @@ proof fn stronger_set_does_as_well(rules: Rules, own: Federation, found: [Game],
   set_laws.performance_is_monotonic(rules, other, found)
 }
 
+proof fn stronger_set_is_as_close(rules: Rules, own: Federation, found: [Game], other: [Game]) {
+  about is_as_strong(rules, own, found, other)
+
+  require is_as_strong(rules, own, found, other), is_contender(rules, own, other)
+
+  claim not is_closer(rules, own, other, found)
+
+  set_laws.performance_is_monotonic(rules, other, found)
+  prove every condition: Condition {
+    if regulations.holds(condition, rules, own, other) {
+      regulations.holds(condition, rules, own, found)
+    }
+  }
+
+  prove every condition: Condition {
+    regulations.shortfall(condition, rules, own, found)
+      <= regulations.shortfall(condition, rules, own, other)
+  }
+}
+
+proof fn checks_add_up(rules: Rules, own: Federation, games: [Game], checks: [Check]) {
+  spec conditions = checks.map(check => check.condition)
+
+  require every check in checks { check.is_accurate(rules, own, games) }
+
+  claim checks.count(check => not check.is_met())
+    == conditions.count(condition => not regulations.holds(condition, rules, own, games))
+  claim checks.sum(check => check.shortfall())
+    == conditions.sum(condition => regulations.shortfall(condition, rules, own, games))
+
+  if checks.size > 0 { checks_add_up(rules, own, games, checks[..checks.size - 1]) }
+}
+
 proof fn thinned_pool_is_permitted(
   omissions: Omissions,
   event: Event,
