@@ -2,13 +2,35 @@
 // compare it on. It calls none of the library's logic.
 import random { Rng }
 import ./events { Event, Opponent, Rating, Round, RoundResult, Title }
-import ./rules { Count, Omissions, Rules, Share, TitleQuota }
+import ./rules { Condition, Count, Omissions, Rules, Share, TitleQuota }
 import ./samples { sample_rules }
 
-// Returns the round numbers of each permitted set that's a norm.
-pub fn all_norms(rules: Rules, event: Event) -> List<List<Int>> {
+// One line of a certificate. The shortfall is 0 if the condition is met.
+pub data Line { condition: Condition, actual: Int, limit: Int, shortfall: Int }
+
+// All that a certificate says of one set. A raised rating is given as (round, from, to).
+pub data Sheet { rounds: List<Int>, raised: (Int, Int, Int)?, lines: List<Line> }
+
+pub fn Sheet.is_norm(self) -> Bool { @lines.all(line => line.shortfall == 0) }
+
+pub fn Sheet.is_contender(self) -> Bool {
+  @lines.all(line => line.shortfall == 0 or line.condition is :score | :average | :performance)
+}
+
+pub fn Sheet.performance(self) -> Int { @lines[@lines.size - 1].actual }
+
+pub fn Sheet.distance(self) -> (Int, Int) {
+  (@lines.count(line => line.shortfall > 0), @lines.sum(line => line.shortfall))
+}
+
+pub fn all_norms(rules: Rules, event: Event) -> List<Sheet> {
+  permitted_sets(rules, event).filter(sheet => sheet.is_norm())
+}
+
+// Returns a sheet for each set that the rules permit. The last has all the games.
+pub fn permitted_sets(rules: Rules, event: Event) -> List<Sheet> {
   played = event.rounds.filter(round => round.result is :win | :draw | :loss)
-  var norms = List<List<Int>>()
+  var sheets = List<Sheet>()
   for mask in 1..(1 << played.size) {
     var kept = List<Round>(), is_permitted = true
     for at, round in played {
@@ -22,15 +44,13 @@ pub fn all_norms(rules: Rules, event: Event) -> List<List<Int>> {
       if not (as_win or as_later_round) { is_permitted = false }
     }
 
-    if is_permitted and is_norm(rules, event.federation, kept) {
-      norms.push(kept.map(round => round.round))
-    }
+    if is_permitted { sheets.push(sheet_for(rules, event.federation, kept)) }
   }
 
-  norms
+  sheets
 }
 
-fn is_norm(rules: Rules, own: Str, kept: [Round]) -> Bool {
+fn sheet_for(rules: Rules, own: Str, kept: [Round]) -> Sheet {
   general = rules.general
   n = kept.size
   opponents = kept.filter_map(round => round.opponent)
@@ -40,8 +60,17 @@ fn is_norm(rules: Rules, own: Str, kept: [Round]) -> Bool {
     else => 0
   })
 
-  var ratings = opponents.map(opponent => Int(opponent.rating else general.unrated_rating)).sorted()
-  if rules.norm.rating_floor is some(floor) and ratings[0] < floor { ratings[0] = floor }
+  var ratings = opponents.map(opponent => Int(opponent.rating else general.unrated_rating))
+  var weakest = 0, raised: (Int, Int, Int)? = none
+  for at, rating in ratings {
+    if rating < ratings[weakest] { weakest = at }
+  }
+
+  if rules.norm.rating_floor is some(floor) and ratings[weakest] < floor {
+    raised = (kept[weakest].round, ratings[weakest], Int(floor))
+    ratings[weakest] = floor
+  }
+
   average = nearest(ratings.sum(), n)
   performance = average + general.rating_differences[nearest(50 * half_points, n)]
 
@@ -49,21 +78,46 @@ fn is_norm(rules: Rules, own: Str, kept: [Round]) -> Bool {
   for opponent in opponents { by_federation.increment(opponent.federation) }
   limits = general.federations
   foreign = by_federation.count((name, _) => name != own and not limits.not_foreign.has(name))
+  largest = by_federation.values().max() else panic("a set has a game")
 
-  n >= general.min_games
-    and compare(half_points, 2 * n, general.min_score) >= 0
-    and has_titles(opponents, general.title_holders)
-    and has_titles(opponents, rules.norm.senior_title_holders)
-    and foreign >= limits.min_foreign
-    and compare(by_federation.get(own) else 0, n, limits.max_own_share) <= 0
-    and by_federation.all((_, count) => compare(count, n, limits.max_single_share) <= 0)
-    and average >= rules.norm.min_average
-    and performance >= rules.norm.min_performance
+  lines: List<Line> = [
+    at_least(:games, n, general.min_games),
+    at_least(:score, half_points, fewest(2 * n, general.min_score)),
+    titles_line(:title_holders, opponents, general.title_holders),
+    titles_line(:senior_title_holders, opponents, rules.norm.senior_title_holders),
+    at_least(:foreign_federations, foreign, limits.min_foreign),
+    at_most(:own_federation, by_federation.get(own) else 0, most(n, limits.max_own_share)),
+    at_most(:single_federation, largest, most(n, limits.max_single_share)),
+    at_least(:average, average, rules.norm.min_average),
+    at_least(:performance, performance, rules.norm.min_performance),
+  ]
+
+  Sheet { rounds: kept.map(round => round.round), raised, lines }
 }
 
-fn has_titles(opponents: [Opponent], quota: TitleQuota) -> Bool {
+fn titles_line(condition: Condition, opponents: [Opponent], quota: TitleQuota) -> Line {
   holders = opponents.count(opponent => quota.titles.any(title => opponent.titles.has(title)))
-  holders >= quota.min_count and compare(holders, opponents.size, quota.min_share) >= 0
+  at_least(condition, holders, max(quota.min_count, fewest(opponents.size, quota.min_share)))
+}
+
+fn at_least(condition: Condition, actual: Int, limit: Int) -> Line {
+  Line { condition, actual, limit, shortfall: if actual < limit { limit - actual } else { 0 } }
+}
+
+fn at_most(condition: Condition, actual: Int, limit: Int) -> Line {
+  Line { condition, actual, limit, shortfall: if actual > limit { actual - limit } else { 0 } }
+}
+
+fn fewest(total: Int, share: Share) -> Int {
+  var count = 0
+  while compare(count, total, share) < 0 { count += 1 }
+  count
+}
+
+fn most(total: Int, share: Share) -> Int {
+  var count = total
+  while compare(count, total, share) > 0 { count -= 1 }
+  count
 }
 
 // The sign says whether count/total is below, at or above the share.

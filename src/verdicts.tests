@@ -1,5 +1,5 @@
 import random
-import ./model
+import ./model { Line, Sheet }
 import ./rules { Condition }
 import ./samples { bare_norm, event, sample_rules }
 
@@ -111,28 +111,66 @@ test "an event with no games has nothing to judge" {
   expect gm_verdict(["bye", "forfeit_win 2600 SWE GM"]) is :no_games
 }
 
+fn Assessment.sheet(self) -> Sheet {
+  Sheet {
+    rounds: @games.map(game => game.round),
+    raised: @figures.adjustment.map(raised => (raised.round, Int(raised.from), Int(raised.to))),
+    lines: @checks.map(check => Line {
+      condition: check.condition,
+      actual: check.actual,
+      limit: check.limit,
+      shortfall: check.shortfall(),
+    }),
+  }
+}
+
+type Kind = whole_norm | shortened_norm | tied_norms | closer_set | no_closer_set | nothing_played
+
+// Compares all that the verdict says with the model, and returns what kind of case it was.
+fn compare_with_model(rules: Rules, tournament: Event) -> Kind {
+  sheets = model.permitted_sets(rules, tournament)
+  norms = sheets.filter(sheet => sheet.is_norm())
+  match decide(rules, tournament) {
+    :no_games => {
+      expect sheets == []
+      :nothing_played
+    }
+    :norm(set) => {
+      shown = set.sheet()
+      rivals = norms.filter(other => other.rounds.size == shown.rounds.size)
+      expect norms.has(shown) and norms.all(other => other.rounds.size <= shown.rounds.size)
+      expect rivals.all(other => other.performance() <= shown.performance())
+
+      if sheets.last() == shown { return :whole_norm }
+      if rivals.any(other => other.performance() < shown.performance()) { return :tied_norms }
+      :shortened_norm
+    }
+    :no_norm(shortfall) => {
+      played = shortfall.all_games.sheet()
+      closer = sheets.filter(sheet => sheet.is_contender() and sheet.distance() < played.distance())
+      expect norms == [] and sheets.last() == played
+
+      shown = shortfall.closest.map(set => set.sheet()) else {
+        expect closer == []
+        return :no_closer_set
+      }
+
+      expect closer.has(shown) and closer.all(other => other.distance() >= shown.distance())
+      :closer_set
+    }
+  }
+}
+
 test "the verdict agrees with trying every subset" {
-  var rng = random.new(2027), with_all_games = 0, with_omissions = 0, without_norm = 0
+  var rng = random.new(2027), seen = Map<Kind, Int>()
   for _ in 0..6000 {
     rules = model.random_rules(edit rng)
-    tournament = model.random_event(edit rng, max_rounds: 12)
-    norms = model.all_norms(rules, tournament)
-    rounds = decide(rules, tournament).rounds() else {
-      expect norms == []
-      without_norm += 1
-      continue
-    }
-
-    expect norms.has(rounds) and norms.all(other => other.size <= rounds.size)
-    if rounds.size < tournament.played_games().size {
-      with_omissions += 1
-    } else {
-      with_all_games += 1
-    }
+    seen.increment(compare_with_model(rules, model.random_event(edit rng, max_rounds: 12)))
   }
 
   // The cases have to be of every kind, or the comparison would show little.
-  expect with_all_games > 100 and with_omissions > 400 and without_norm > 400
+  expect Kind.all.all(kind => seen[kind] > 100)
+  expect seen[:shortened_norm] + seen[:tied_norms] > 400 and seen[:no_closer_set] > 400
 }
 
 test "the largest counts that a rule book can ask for are just unmet" {
