@@ -1,8 +1,8 @@
 // A slow and obvious checker that tries every subset of an event's rounds, and random cases to
 // compare it on. It calls none of the library's logic.
 import random { Rng }
-import ./events { Event, Opponent, Rating, Round, RoundResult, Title }
-import ./rules { Condition, Count, Omissions, Rules, Share, TitleQuota }
+import ./events { Event, Federation, Opponent, Rating, Round, RoundResult, Title }
+import ./rules { Condition, Count, Omissions, RatingDifference, Rules, Share, TitleQuota }
 import ./samples { sample_rules }
 
 // One line of a certificate. The shortfall is 0 if the condition is met.
@@ -143,6 +143,45 @@ pub fn random_rules(edit rng: Rng) -> Rules {
   rules
 }
 
+// Also varies what `random_rules` takes from the sample, out to what no real rule book would say.
+pub fn odd_rules(edit rng: Rng) -> Rules {
+  var rules = random_rules(edit rng)
+  flags: List<List<Federation>> = [[], ["NOR"], ["FID", "SWE"]]
+  edit general = rules.general
+  general.min_score = random_share(edit rng)
+  general.unrated_rating = Rating(pick(edit rng, [1, 2100, 2500, 9999]))
+  general.title_holders = random_quota(edit rng)
+  general.federations.not_foreign = pick(edit rng, flags)
+
+  // Wide steps make different scores tie, and a steep table makes a performance negative.
+  width = pick(edit rng, [1, 25, 101])
+  slope = pick(edit rng, [8, 150])
+  general.rating_differences =
+    List.filled_by(101, percent => { RatingDifference(slope * (percent / width * width - 50)) })
+
+  rules.norm.senior_title_holders = random_quota(edit rng)
+  rules.norm.min_average = Rating(pick(edit rng, [1, 2200, 2350]))
+  rules.norm.min_performance = Rating(pick(edit rng, [1, 2300, 2600]))
+  if rng.below(8) == 0 { rules.norm.rating_floor = 9999 }
+  rules
+}
+
+// Half of them ask for nothing, or too few cases would have a norm.
+fn random_share(edit rng: Rng) -> Share {
+  if rng.below(2) == 0 { return Share { parts: 0, whole: 7 } }
+  text = pick(edit rng, ["1/10000", "1/3", "2/4", "9999/10000", "1/1"])
+  Share.read(text) else panic("these are all shares")
+}
+
+fn random_quota(edit rng: Rng) -> TitleQuota {
+  titles: List<List<Title>> = [[], [:gm, :gm], [:cm, :wgm, :gm], Title.all.map(title => title)]
+  TitleQuota {
+    titles: pick(edit rng, titles),
+    min_share: random_share(edit rng),
+    min_count: Count(rng.below(2)),
+  }
+}
+
 pub fn random_opponent(edit rng: Rng) -> Opponent {
   titles: List<List<Title>> = [[], [], [:cm], [:fm], [:im], [:gm], [:gm], [:fm, :wgm]]
   Opponent {
@@ -165,4 +204,15 @@ pub fn random_event(edit rng: Rng, max_rounds: Int) -> Event {
   }
 
   Event { player: "Ada", federation: "NOR", rounds }
+}
+
+// The player meets a few opponents again and again, so that ratings and whole sets tie.
+pub fn repetitive_event(edit rng: Rng, max_rounds: Int) -> Event {
+  field = List.filled_by(1 + rng.below(4), _ => random_opponent(edit rng))
+  event = random_event(edit rng, max_rounds)
+  Event {
+    ..event,
+    federation: pick(edit rng, ["NOR", "FID", "ISL"]),
+    rounds: event.rounds.map(round => Round { ..round, opponent: pick(edit rng, field) }),
+  }
 }

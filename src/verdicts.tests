@@ -173,6 +173,27 @@ test "the verdict agrees with trying every subset" {
   expect seen[:shortened_norm] + seen[:tied_norms] > 400 and seen[:no_closer_set] > 400
 }
 
+test "the verdict agrees with the model under odd rules, and when opponents are met again" {
+  var rng = random.new(5), seen = Map<Kind, Int>()
+  for _ in 0..6000 {
+    rules = model.odd_rules(edit rng)
+    seen.increment(compare_with_model(rules, model.random_event(edit rng, max_rounds: 9)))
+    seen.increment(compare_with_model(rules, model.repetitive_event(edit rng, max_rounds: 9)))
+  }
+
+  expect Kind.all.all(kind => seen[kind] > 50)
+}
+
+test "forfeits and byes change nothing but the numbers of the rounds" {
+  idle = each("bye", "forfeit_win 2800 FIN GM", "forfeit_loss 1000 NOR")
+  lines = ["win 1900 FIN"[..]] + bare_norm() + ["loss 2300 FIN"]
+  at = each(0..=lines.size)
+  :norm(plain) = gm_verdict(lines) else panic("rounds 2 to 10 are a norm")
+  :norm(padded) = gm_verdict(lines[..at] + [idle] + lines[at..]) else panic("they still are")
+  expect padded.checks == plain.checks
+  expect padded.games.map(game => game.opponent) == plain.games.map(game => game.opponent)
+}
+
 test "the largest counts that a rule book can ask for are just unmet" {
   var rules = sample_rules("GM")
   most = Int.max_value()
