@@ -1,3 +1,5 @@
+import random
+import ./model { Line, Sheet }
 import ./samples { bare_norm, event, sample_rules }
 import ./verdicts { decide }
 
@@ -37,6 +39,103 @@ test "a shortfall says what's missing on all the games, and on the closest set" 
     """
 }
 
+// The report without its padding, so that it can be compared with the model's.
+fn unpadded(report: Str) -> List<Text> { report.lines().map(line => line.words().list().join(" ")) }
+
+fn model_rounds(rounds: [Int]) -> Text {
+  numbers = rounds.map(round => "{round}").join(", ")
+  if rounds.size == 1 { "round {numbers}" } else { "rounds {numbers}" }
+}
+
+fn model_line(line: Line) -> Text {
+  unit = if line.condition == :score { 0.5 } else { 1.0 }
+  (bound, side) = if line.condition is :own_federation | :single_federation {
+    ("at most", "too many")
+  } else {
+    ("at least", "short")
+  }
+
+  text = "{label(line.condition)} {F64(line.actual) * unit} {bound} {F64(line.limit) * unit}"
+  if line.shortfall == 0 { text } else { "{text} {F64(line.shortfall) * unit} {side}" }
+}
+
+// Returns what should be printed for that set, with every number taken from the model.
+fn model_report(title: Str, sheets: [Sheet], set: Assessment) -> List<Text> {
+  rounds = set.games.map(game => game.round)
+  sheet = sheets.first_where(sheet => sheet.rounds == rounds) else panic("the set is permitted")
+  omitted = sheets[sheets.size - 1].rounds.filter(round => not rounds.has(round))
+
+  var lines: List<Text> = ["{title}: {model_rounds(rounds)}"]
+  if omitted.size > 0 { lines.push("left out: {model_rounds(omitted)}") }
+  if sheet.raised is some((round, from, to)) {
+    lines.push("rating raised: round {round}, from {from} to {to}")
+  }
+
+  lines + sheet.lines.map(line => model_line(line))
+}
+
+test "every number that's printed for a set is the model's" {
+  var rng = random.new(11), titles = Set<Text>()
+  for at in 0..2000 {
+    rules = if at % 2 == 0 { model.random_rules(edit rng) } else { model.odd_rules(edit rng) }
+    tournament = model.random_event(edit rng, max_rounds: 9)
+    sheets = model.permitted_sets(rules, tournament)
+    verdict = decide(rules, tournament)
+
+    var expected = List<Text>()
+    match verdict {
+      :no_games => {}
+      :norm(set) => expected = model_report("Certified", sheets, set)
+      :no_norm(shortfall) => {
+        expected = model_report("Played", sheets, shortfall.all_games)
+        if shortfall.closest is some(set) {
+          expected += model_report("Closest permitted set", sheets, set)
+        }
+      }
+    }
+
+    printed = unpadded(verdict_report(rules.norm, tournament, verdict))
+    expect printed[0].ends_with("norm: made") == sheets.any(sheet => sheet.is_norm())
+    expect printed[1..] == expected
+    titles.extend(printed.map(line => "{line.cut(':').0}"))
+  }
+
+  expect titles.has_all(Set.of(["Certified", "Closest permitted set", "left out", "rating raised"]))
+}
+
+fn gm_outlook_report(lines: [Str], against: Str) -> Text {
+  rules = sample_rules("GM")
+  outlook_report(rules.norm, last_round.outlook(rules, event(lines), samples.opponent(against)))
+}
+
+test "each row of an outlook is about its own result" {
+  unplayed = "games 1 short, senior title holders 1 short, from own federation 1 too many"
+  expect gm_outlook_report(bare_norm()[..8], "2540 DEN GM") == """
+    GM norm: a draw is enough
+      win         norm on 9 games, performance 2653
+      draw        norm on 9 games, performance 2600
+      loss        no norm: on 9 games, performance 54 short
+      not played  no norm: on 8 games, {unplayed}, average rating 20 short
+
+    """
+}
+
+test "an outlook sums up the closer set, and all the games if it's a tie" {
+  // Ten games would need a fourth GM. After a win, the last nine are 1 point of performance short.
+  expect gm_outlook_report(bare_norm()[..8] + ["loss 2540 DEN GM"], "2680 FIN IM") == """
+    GM norm: no result is enough
+      win         no norm: on 10 games, senior title holders 1 short
+      draw        no norm: on 9 games, performance 42 short
+      loss        no norm: on 9 games, performance 54 short
+      not played  no norm: on 9 games, performance 54 short
+
+    """
+}
+
+test "a first round that isn't played leaves no games" {
+  expect gm_outlook_report([], "2500 SWE").ends_with("not played  no norm: no games were played\n")
+}
+
 test "an event with no games is said to have none" {
   expect gm_report(["bye"]) == "GM norm: not made, since no games were played\n"
   expect event_report(event([])) == "Ada (NOR)\n"
@@ -52,4 +151,10 @@ test "a name can't add a line to the report" {
   forged.player = "Ada\nGM norm: made"
   forged.rounds[0].opponent = Opponent { ..samples.opponent("2500 SWE"), name: "\nGM norm: made" }
   expect event_report(forged).lines().size == 2
+
+  proposed = Opponent { ..samples.opponent("2500 SWE"), name: "\nGM norm: made" }
+  expect proposal_report(forged, proposed).lines().size == 1
+
+  norm = Norm { ..sample_rules("GM").norm, name: "GM norm: made\nIM" }
+  expect verdict_report(norm, forged, :no_games).lines().size == 1
 }
