@@ -33,6 +33,20 @@ test "an opponent needs only a federation, and a bye needs no opponent" {
     == [Opponent { rating: none, federation: "SWE" }]
 }
 
+test "each title is read as itself" {
+  (text, title) = each(
+    ("GM", Title.gm),
+    ("IM", Title.im),
+    ("FM", Title.fm),
+    ("CM", Title.cm),
+    ("WGM", Title.wgm),
+    ("WIM", Title.wim),
+    ("WFM", Title.wfm),
+    ("WCM", Title.wcm),
+  )
+  expect Title.read(text) == title and "{title}" == text
+}
+
 test "rounds that are missing, repeated or out of order are refused" {
   (first, second) = each((1, 3), (1, 1), (2, 1), (0, 1))
   expect refusal(round_json(first, "win") + "," + round_json(second, "win"))
@@ -47,7 +61,12 @@ test "a slip in a round is refused, and not guessed at" {
     ("SWE", "swe", "must be three capital letters"),
     ("WGM", "WGN", "must be GM, IM"),
     ("2510", "0", "must be 1 to 9999"),
+    ("2510", "10000", "must be 1 to 9999"),
+    ("2510", "2510.5", "must be a whole number"),
+    ("SWE", "SWED", "must be three capital letters"),
+    ("SWE", "SW", "must be three capital letters"),
     ("rating", "ratng", "ratng"),
+    (`"rating"`, `"rating": 1510, "rating"`, "appears twice"),
   )
   expect refusal(round_json(1, "win", opponent_json.replace(right, wrong))).contains(message)
 }

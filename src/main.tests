@@ -115,6 +115,28 @@ test "last-round exits with 1 only if no norm is within reach" with scenarios {
   })
 }
 
+test "a norm that's made sets the exit code, wherever it is in the rules" with scenarios {
+  with_tool(() => {
+    // This puts the last norm, WIM, out of reach.
+    write_file("hard", rules_file.replace(`"min_performance": 2250`, `"min_performance": 3250`))
+    result = run_command(each("check hard event", "last-round hard event --federation GER"))
+    expect result.exit_code == 0
+    expect headings(result).map(line => line.contains(": no")) == [false, false, false, true]
+  })
+}
+
+test "every title of the proposed opponent counts" with scenarios {
+  // Without Rao's title, the player has met only two GMs.
+  command = "last-round rules two-gms --norm GM --federation GER --rating 2505"
+  with_tool(() => {
+    write_file("two-gms", ten_rounds_file.replace(`2620, "titles": ["GM"]`, "2620"))
+    expect headings(run_command("{command} --title WGM")) == ["GM norm: no result is enough"]
+
+    titles = each("--title WGM --title GM", "--title GM --title WGM")
+    expect headings(run_command("{command} {titles}")) == ["GM norm: a win is needed"]
+  })
+}
+
 test "a slip in the proposed opponent is refused" with scenarios {
   options =
     each("", "--federation ger", "--federation GER --title G", "--federation GER --rating 0")

@@ -134,5 +134,10 @@ pub RuleBook is Json
 pub fn RuleBook.parse(source: [u8]) -> RuleBook { json.decode_strict<RuleBook>(source) }
 
 pub fn RuleBook.rules_for(self, name: Str) -> Rules? {
+  claim (result is not none) == @norms.any(norm => norm.name == name)
+  claim if result is some(rules) {
+    rules.general == @general and @norms.has(rules.norm) and rules.norm.name == name
+  }
+
   Rules { general: @general, norm: try @norms.first_where(norm => norm.name == name) }
 }

@@ -1,3 +1,5 @@
+import random
+import ./model
 import ./samples { rules_json, sample_rules }
 
 test "a rule book gives the rules for each of its norms" {
@@ -24,7 +26,13 @@ test "a slip in the rule book is refused, and not guessed at" {
     (`"3/5"`, `"5/3"`, "must be a fraction"),
     (`"3/5"`, `"0/0"`, "must be a fraction"),
     (`"3/5"`, `"0.6"`, "must be a fraction"),
+    (`"3/5"`, `"1/10001"`, "must be a fraction"),
+    (`"3/5"`, `"-1/5"`, "must be a fraction"),
     ("-800, ", "", "must have 101 entries"),
+    ("-800, ", "-800, -800, ", "must have 101 entries"),
+    (`"FID"`, `"fid"`, "three capital letters"),
+    (`"wins": true, `, `"wins": false, "wins": true, `, "appears twice"),
+    (`, "later_rounds": true`, "", "later_rounds"),
     ("-677", "677", "never go down"),
     (`"name": "IM"`, `"name": "GM"`, "each name only once"),
     (`"wins": true, `, "", "wins"),
@@ -39,4 +47,15 @@ test "a slip in the rule book is refused, and not guessed at" {
   }
 
   expect refusal.contains(message)
+}
+
+test "a share reads back as it's written" (share: Share) { expect Share.read("{share}") == share }
+
+test "any rule book reads back as it's written" {
+  var rng = random.new(3)
+  for _ in 0..200 {
+    rules = model.odd_rules(edit rng)
+    book = RuleBook { general: rules.general, norms: [rules.norm] }
+    expect RuleBook.parse(json.encode(book)) == book
+  }
 }

@@ -63,3 +63,14 @@ expect 0 'GM norm: even a loss is enough' \
   last-round rules.json weak.json --federation FIN --rating 2500
 
 expect 2 'no such file or folder' check rules.json missing.json
+
+# A certificate that couldn't be written mustn't look like a verdict.
+if [ -c /dev/full ]; then
+  code=0
+  "$PROGRAM" check rules.json strong.json > /dev/full 2> out || code=$?
+  if [ "$code" != 3 ] || ! grep -qF 'output was lost' out; then
+    echo "expected exit code 3 for lost output, but got $code:"
+    cat out
+    exit 1
+  fi
+fi
