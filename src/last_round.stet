@@ -20,6 +20,7 @@ pub type Outlook {
 
 // The event lists the rounds so far, and the proposed game comes after them.
 pub fn outlook(rules: Rules, event: Event, opponent: Opponent) -> Outlook {
+  claim terminates
   claim every outcome: Outcome {
     result.after(outcome) == decide(rules, event.followed_by(outcome, opponent))
   }

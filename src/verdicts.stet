@@ -35,6 +35,8 @@ pub spec fn is_permitted_contender(rules: Rules, event: Event, games: [Game]) ->
 }
 
 pub fn decide(rules: Rules, event: Event) -> Verdict {
+  claim terminates
+
   // A certified norm is a real one.
   claim if result is :norm(set) { earns_norm(rules, event, set.games) }
   claim if result is :norm(set) { set.is_accurate(rules, event.federation) }

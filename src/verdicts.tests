@@ -197,12 +197,11 @@ test "forfeits and byes change nothing but the numbers of the rounds" {
 test "the largest counts that a rule book can ask for are just unmet" {
   var rules = sample_rules("GM")
   most = Int.max_value()
-  match each(0..4) {
-    0 => rules.general.min_games = most
-    1 => rules.general.title_holders.min_count = most
-    2 => rules.norm.senior_title_holders.min_count = most
-    else => rules.general.federations.min_foreign = most
-  }
+  chosen = each(1..16)  // Two of them together would overflow a total of the shortfalls.
+  if (chosen & 1) != 0 { rules.general.min_games = most }
+  if (chosen & 2) != 0 { rules.general.title_holders.min_count = most }
+  if (chosen & 4) != 0 { rules.norm.senior_title_holders.min_count = most }
+  if (chosen & 8) != 0 { rules.general.federations.min_foreign = most }
 
   expect decide(rules, event(bare_norm() + ["win 9999 FIN GM", "loss 1 FIN"])) is :no_norm(_)
 }
