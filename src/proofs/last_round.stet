@@ -15,13 +15,8 @@ proof fn better_game_qualifies(
 
   before = earlier + [worse]
   after = earlier + [better]
-  set_laws.adjusted_total_grows(rules, earlier, worse)
-  set_laws.adjusted_total_grows(rules, earlier, better)
   set_laws.foreign_federations_grow(rules, own, earlier, worse)
   set_laws.foreign_federations_grow(rules, own, earlier, better)
-  prove every each: Federation {
-    regulations.games_against(each, after) == regulations.games_against(each, before)
-  }
 
   prove regulations.has_mix(rules, own, after)
   set_laws.performance_is_monotonic(rules, before, after)

@@ -62,6 +62,7 @@ proof fn stronger_set_is_as_close(rules: Rules, own: Federation, found: [Game], 
 
   claim not is_closer(rules, own, other, found)
 
+  // Both meet the other conditions or have the same score, so only the ratings make a difference.
   set_laws.performance_is_monotonic(rules, other, found)
   prove every condition: Condition {
     if regulations.holds(condition, rules, own, other) {
