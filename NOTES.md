@@ -19,14 +19,16 @@ SPEC.md is a brief, so these were decided here. The owner should confirm them.
 3. No game is left out unless the supplied rules allow it.
 4. Scores are exact half points, and no figure is rounded except as the rules say.
 5. Nobody is refused a norm that some permitted set of their games earns.
-6. The result that a player is told they need in the last round really brings the norm, and no
-   lesser result does.
+6. The result that a player is told they need in the last round really brings the norm. So does
+   any better result, and no lesser one does.
+7. Every count, limit, shortfall and raised rating that's shown for a set is that set's own.
 
 ## Other rules
 - If two norms have the same number of games, the one with the higher performance is certified.
 - A shortfall always shows all the games that were played. It also shows the closest permitted set
   that has enough games and the right mix of opponents, if that's closer: it fails fewer
-  conditions, or as many by a smaller total. `last-round` sums up the closer of the two.
+  conditions, or as many by a smaller total. That total adds games, half points and rating points
+  alike. `last-round` sums up the closer of the two.
 - A forfeit or a bye doesn't stop the rounds around it from counting, and needs no permission to be
   dropped.
 - An unrated opponent gets `unrated_rating` first, and can then be the one raised to the floor.
@@ -36,5 +38,6 @@ SPEC.md is a brief, so these were decided here. The owner should confirm them.
   norm.
 - Exceptions for a kind of event, such as a national championship or a round robin, are made by
   supplying other rules. A game that the regulations discount is entered as a forfeit or a bye.
+- If `--norm`, `--rating` or `--federation` is given twice, the last one is used.
 - A rating is 1 to 9999, and 0 isn't taken to mean unrated. The titles are GM, IM, FM, CM, WGM,
   WIM, WFM and WCM.

@@ -79,19 +79,36 @@ takes milliseconds for a real tournament, about half a second for 50 rounds and 
 ## What's proved, and what's only tested
 
 [src/regulations.stet](src/regulations.stet) says what a norm is, apart from the code that finds
-one. Against that definition, for any rules and any event, it's proved that:
+one. Against that definition, for any rules and any event, it's **proved** of the library that:
 
 - A certified set meets every condition on those same games.
 - Each game in it was played and is there once, so a forfeit or a bye never counts.
 - Each game that's left out is one that the rules allow to be left out.
-- Its score, adjusted average and performance are exact, with only the rounding described above.
-- If any permitted set is a norm, one is certified, and none has more games.
-- A shortfall marks just the conditions that are unmet.
-- The result that's needed in the last round brings the norm, and no lesser one does. If none is
-  given, none would.
+- If any permitted set is a norm, one is certified. None has more games, and none that has as many
+  has a higher performance.
+- For each set in a verdict, every count and limit is right, and so are the conditions that are
+  marked as unmet and the size of each shortfall. Its score, adjusted average and performance are
+  exact, with only the rounding described above.
+- The rating that's said to be raised is the set's lowest, in the earliest round if several are as
+  low, with its right round and its values before and after. None is named only if none is due.
+- If there's no norm but a game was played, the shortfall is given on all the games. It's also given
+  on the closest permitted set that has enough games and the right mix of opponents, just when that
+  set is closer.
+- The result that's needed in the last round brings the norm, and so does any better one, but no
+  lesser one does. If none is given, none would.
+- Looking a norm up by its name gives that norm's rules.
+- Judging an event or a last round never goes on forever. That says nothing of how long it takes.
 
-These are only tested: reading the two files and the options; the wording and the numbers that are
-printed, including the size of each shortfall; which set is shown as the closest; and that a better
-result than the one needed is a norm too. Verdicts and last-round answers are also compared with a
-model that tries every subset, on thousands of random events and rules. The proofs are about calls
-that return. A few indexes and sums are checked at run time, where a slip would stop the program.
+**Where the proofs stop.** They begin at the rules and the event as they were read, and end at the
+values that the library returns. They can't show that src/regulations.stet or your rules file says
+what your federation's handbook does. The last-round answer is about a game that's played against
+the proposed opponent, so it promises nothing if that game is forfeited: see the "not played" row.
+
+**Only tested** are reading the two files and the options, the exit codes, and all that's printed,
+including the list of the rounds that were left out. On thousands of random events and rules, whole
+verdicts, last-round answers and the numbers that `check` prints for each set are compared with a
+model that tries every subset. The rest is tested on examples.
+
+**Checked at run time** are the ranges and the order of what's in the files, and a few indexes, sums
+and preconditions, where a slip would stop the program. The proofs are about calls that return, and
+it isn't proved that none of those checks can fail.
