@@ -6,20 +6,62 @@ library=$(cd "$(dirname "$0")/.." && pwd)
 stet new caller tool empty > /dev/null
 cd caller
 stet add "$library" chess/norms
-cp "$library/examples/rules.json" "$library/examples/event.json" src/
+cp "$library"/examples/*.json src/
+
+# The example is taken from the README, so that what users copy is what's tested.
+sed -n '/^```stet$/,/^```$/p' "$library/README.md" | grep -v '^```' > src/example.stet
 
 cat > src/main.stet <<'END'
-import chess/norms { Event, RuleBook }
+import chess/norms { Assessment, Event, Opponent, Round, RuleBook, Verdict }
+import ./example
 
-const rules_json: [u8] = embed "rules.json"
-const event_json: [u8] = embed "event.json"
+const rules_json: Str = embed "rules.json"
+const event_json: Str = embed "event.json"
+const ten_rounds_json: Str = embed "ten-rounds.json"
+
+// Reads every part of a set that the command's report is made from.
+fn print_set(set: Assessment) {
+  rounds = set.games.map(game => game.round)
+  Console.print("rounds {rounds}, performance {set.figures.performance}")
+  if set.figures.adjustment is some(raised) {
+    Console.print("round {raised.round} raised from {raised.from} to {raised.to}")
+  }
+
+  for check in set.unmet() {
+    Console.print("{check.condition}: {check.actual} of {check.limit}, {check.shortfall()} short")
+  }
+}
+
+fn print_verdict(verdict: Verdict) {
+  match verdict {
+    :norm(set) => print_set(set)
+    :no_norm(shortfall) => print_set(shortfall.nearest())
+    :no_games => Console.print("no games")
+  }
+}
 
 fn main() {
+  (is_norm, needed) = example.advise(rules_json, ten_rounds_json)
+  Console.print("norm so far: {is_norm}, needs a win: {needed == :win}")
+
   gm = RuleBook.parse(rules_json).rules_for("GM") else panic("the sample has a GM norm")
-  :norm(set) = norms.decide(gm, Event.parse(event_json)) else panic("the sample is a GM norm")
-  Console.print("{set.games.size} games, performance {set.figures.performance}")
+  print_verdict(norms.decide(gm, Event.parse(event_json)))
+
+  opponent = Opponent { rating: 2505, titles: [:gm], federation: "GER" }
+  print_verdict(norms.outlook(gm, Event.parse(ten_rounds_json), opponent).drawn)
+
+  forfeit = Round { round: 1, result: :forfeit_win, opponent }
+  print_verdict(norms.decide(gm, Event { player: "Ada", federation: "NOR", rounds: [forfeit] }))
 }
 END
 
 stet run src/main.stet > out
-echo '9 games, performance 2619' | diff - out
+diff - out <<'END'
+norm so far: false, needs a win: true
+rounds [2, 3, 5, 6, 7, 8, 9, 10, 11], performance 2619
+round 2 raised from 1950 to 2200
+rounds [2, 3, 5, 6, 7, 8, 9, 10, 11], performance 2578
+round 2 raised from 1950 to 2200
+performance: 2578 of 2600, 22 short
+no games
+END
