@@ -56,20 +56,17 @@ The average and the percentage are rounded to the nearest whole number, and a ha
 
 ## The library
 
-Everything in src/ apart from main.stet is the library, which reads and prints nothing. For a module
-in that folder:
+The library reads and prints nothing. [norms.stet](norms.stet) lists its types and its two
+functions. In your own project, run `stet add THIS_FOLDER chess/norms`, and then:
 
 ```stet
-import ./events { Event, Opponent, Outcome }
-import ./last_round
-import ./rules { RuleBook }
-import ./verdicts
+import chess/norms { Event, Opponent, Outcome, RuleBook }
 
 pub fn advise(rules_json: Str, event_json: Str) -> (Bool, Outcome?) {
   gm = RuleBook.parse(rules_json).rules_for("GM") else panic("the rules have a GM norm")
   event = Event.parse(event_json)
   opponent = Opponent { rating: 2505, titles: [:gm], federation: "GER" }
-  (verdicts.decide(gm, event).is_norm(), last_round.outlook(gm, event, opponent).needed())
+  (norms.decide(gm, event).is_norm(), norms.outlook(gm, event, opponent).needed())
 }
 ```
 

@@ -68,7 +68,7 @@ pub data Event { player: Text, federation: Federation, rounds: Rounds }
 
 pub Event is Json
 
-pub fn Event.parse(source: [u8]) -> Event { json.decode_strict<Event>(source) }
+pub fn Event.parse(source: [u8]) -> Event fails json.Error { json.decode_strict<Event>(source) }
 
 // Returns the event as it would stand after one more game.
 pub fn Event.followed_by(self, outcome: Outcome, opponent: Opponent) -> Event {

@@ -131,7 +131,9 @@ pub data RuleBook { general: General, norms: Norms }
 
 pub RuleBook is Json
 
-pub fn RuleBook.parse(source: [u8]) -> RuleBook { json.decode_strict<RuleBook>(source) }
+pub fn RuleBook.parse(source: [u8]) -> RuleBook fails json.Error {
+  json.decode_strict<RuleBook>(source)
+}
 
 pub fn RuleBook.rules_for(self, name: Str) -> Rules? {
   claim (result is not none) == @norms.any(norm => norm.name == name)

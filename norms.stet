@@ -1,0 +1,64 @@
+// Decides whether a tournament performance is a chess title norm, and what the last round must
+// bring. This is all that other projects see of the library, whose code is in src/.
+pub module
+
+import ./src/assessments
+import ./src/events
+import ./src/last_round
+import ./src/ratings
+import ./src/rules
+import ./src/verdicts
+
+// The player's tournament.
+pub type Event = events.Event
+pub type Rounds = events.Rounds
+pub type Round = events.Round
+pub type RoundResult = events.RoundResult
+pub type Game = events.Game
+pub type Outcome = events.Outcome
+pub type Opponent = events.Opponent
+pub type Federation = events.Federation
+pub type Rating = events.Rating
+pub type Title = events.Title
+
+// The tables that define the norms.
+pub type RuleBook = rules.RuleBook
+pub type Rules = rules.Rules
+pub type General = rules.General
+pub type Norms = rules.Norms
+pub type Norm = rules.Norm
+pub type TitleQuota = rules.TitleQuota
+pub type FederationRules = rules.FederationRules
+pub type Omissions = rules.Omissions
+pub type RatingDifferences = rules.RatingDifferences
+pub type RatingDifference = rules.RatingDifference
+pub type Share = rules.Share
+pub type ShareTerm = rules.ShareTerm
+pub type Count = rules.Count
+
+// The answers.
+pub type Verdict = verdicts.Verdict
+pub type Shortfall = verdicts.Shortfall
+pub type Assessment = assessments.Assessment
+pub type Check = assessments.Check
+pub type Condition = rules.Condition
+pub type Figures = ratings.Figures
+pub type Adjustment = ratings.Adjustment
+pub type Percent = ratings.Percent
+pub type Outlook = last_round.Outlook
+
+// Certifies the longest qualifying set of games that the rules permit, or gives the shortfall.
+pub fn decide(rules: Rules, event: Event) -> Verdict {
+  claim terminates
+  claim result == verdicts.decide(rules, event)  // So all that's proved there holds here.
+
+  verdicts.decide(rules, event)
+}
+
+// Gives the verdict for each way that one more round can go. The event lists the rounds so far.
+pub fn outlook(rules: Rules, event: Event, opponent: Opponent) -> Outlook {
+  claim terminates
+  claim result == last_round.outlook(rules, event, opponent)  // So all that's proved there holds.
+
+  last_round.outlook(rules, event, opponent)
+}
