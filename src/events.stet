@@ -109,6 +109,11 @@ pub fn Event.played_games(self) -> List<Game> {
 
   claim is_in_round_order(result)
 
+  // No win, draw or loss goes missing, whatever else its round does or doesn't say.
+  claim every entry in @rounds {
+    if entry.result is :win | :draw | :loss { result.any(game => game.round == entry.round) }
+  }
+
   @rounds.filter_map(entry => entry.game())
 }
 
