@@ -65,3 +65,17 @@ pub fn Outlook.needed(self) -> Outcome? {
   if @drawn.is_norm() { return :draw }
   if @won.is_norm() { :win } else { none }
 }
+
+// Holds the advice to the regulations themselves, and not just to the outlook's own verdicts.
+pub proof fn needed_result_is_exact(
+  rules: Rules,
+  event: Event,
+  opponent: Opponent,
+  outcome: Outcome,
+) {
+  spec needed = outlook(rules, event, opponent).needed()
+  spec finished = event.followed_by(outcome, opponent)
+
+  claim (needed is some(least) and outcome.half_points >= least.half_points)
+    == any games: [Game] { earns_norm(rules, finished, games) }
+}

@@ -46,6 +46,9 @@ pub fn decide(rules: Rules, event: Event) -> Verdict {
     if earns_norm(rules, event, games) { result is :norm(set) and set.games.size >= games.size }
   }
 
+  // The plain yes or no, which the last round's answer and the exit code rest on, is right too.
+  claim result.is_norm() == any games: [Game] { earns_norm(rules, event, games) }
+
   // Of the norms that are as long, none has a higher performance.
   claim every games: [Game] {
     if earns_norm(rules, event, games) and result is :norm(set) and set.games.size == games.size {
