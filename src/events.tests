@@ -65,6 +65,7 @@ test "a slip in a round is refused, and not guessed at" {
     ("2510", "2510.5", "must be a whole number"),
     ("SWE", "SWED", "must be three capital letters"),
     ("SWE", "SW", "must be three capital letters"),
+    ("SWE", "5WE", "must be three capital letters"),
     ("rating", "ratng", "ratng"),
     (`"rating"`, `"rating": 1510, "rating"`, "appears twice"),
   )

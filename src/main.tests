@@ -137,6 +137,33 @@ test "every title of the proposed opponent counts" with scenarios {
   })
 }
 
+test "the federations of the player and of the proposed opponent both count" with scenarios {
+  // No opponent may be from the player's own federation, and so far none is from Iceland.
+  command = "last-round strict icelander --norm GM --rating 2505 --title GM --federation"
+  with_tool(() => {
+    write_file("strict", rules_file.replace(`"3/5"`, `"0/1"`))
+    write_file("icelander", ten_rounds_file.replace(`"NOR",`, `"ISL",`))
+
+    result = run_command("{command} GER")
+    expect result.stdout.starts_with("Ada Solberg (ISL)\n")
+    expect headings(result) == ["GM norm: a win is needed"]
+    expect headings(run_command("{command} ISL")) == ["GM norm: no result is enough"]
+  })
+}
+
+test "last-round exits with 1 if any result would spoil a norm that's made" with scenarios {
+  // No game may be left out, and one against another Icelander would be one too many.
+  with_tool(() => {
+    write_file("strict", rules_file.replace(`"3/5"`, `"0/1"`).replace("true", "false"))
+    write_file("icelander", ten_rounds_file.replace(`"NOR",`, `"ISL",`))
+    expect run_command("check strict icelander --norm IM").exit_code == 0
+
+    result = run_command("last-round strict icelander --norm IM --federation ISL --rating 2505")
+    expect result.exit_code == 1 and headings(result) == ["IM norm: no result is enough"]
+    expect result.stdout.contains("not played  norm on 9 games")
+  })
+}
+
 test "a slip in the proposed opponent is refused" with scenarios {
   options =
     each("", "--federation ger", "--federation GER --title G", "--federation GER --rating 0")

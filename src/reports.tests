@@ -1,5 +1,7 @@
 import random
+import ./events { Round, RoundResult }
 import ./model { Line, Sheet }
+import ./rules { Rules }
 import ./samples { bare_norm, event, sample_rules }
 import ./verdicts { decide }
 
@@ -130,6 +132,58 @@ test "an outlook sums up the closer set, and all the games if it's a tie" {
       not played  no norm: on 9 games, performance 54 short
 
     """
+}
+
+fn model_games(sheet: Sheet) -> Text {
+  if sheet.rounds.size == 1 { "1 game" } else { "{sheet.rounds.size} games" }
+}
+
+fn model_shortfall(sheet: Sheet) -> Text {
+  reasons = sheet.lines.filter(line => line.shortfall > 0).map(line => {
+    unit = if line.condition == :score { 0.5 } else { 1.0 }
+    side = if line.condition is :own_federation | :single_federation { "too many" } else { "short" }
+    "{label(line.condition)} {F64(line.shortfall) * unit} {side}"
+  })
+
+  "no norm: on {model_games(sheet)}, {reasons.join(", ")}"
+}
+
+// Returns what an outlook's row may say of the event. There are several only if sets are as close.
+fn model_summaries(rules: Rules, tournament: Event) -> List<Text> {
+  sheets = model.permitted_sets(rules, tournament)
+  played = sheets.last() else return ["no norm: no games were played"]
+  norms = sheets.filter(sheet => sheet.is_norm())
+  if norms.max_by(sheet => (sheet.rounds.size, sheet.performance())) is some(best) {
+    return ["norm on {model_games(best)}, performance {best.performance()}"]
+  }
+
+  closer = sheets.filter(sheet => sheet.is_contender() and sheet.distance() < played.distance())
+  closest = closer.min_by(sheet => sheet.distance()) else return [model_shortfall(played)]
+  closer.filter(sheet => sheet.distance() == closest.distance()).map(model_shortfall)
+}
+
+test "every row that's printed for a last round is the model's" {
+  var rng = random.new(13)
+  for at in 0..600 {
+    rules = if at % 2 == 0 { model.random_rules(edit rng) } else { model.odd_rules(edit rng) }
+    so_far = model.random_event(edit rng, max_rounds: 10)
+    opponent = model.random_opponent(edit rng)
+    rows = unpadded(outlook_report(rules.norm, last_round.outlook(rules, so_far, opponent)))[1..]
+    expect rows.size == 4
+
+    for row, result in [RoundResult.win, :draw, :loss, :forfeit_win] {
+      last = Round { round: so_far.rounds.size + 1, result, opponent }
+      summaries = model_summaries(rules, Event { ..so_far, rounds: so_far.rounds + [last] })
+      name = if result == :forfeit_win { "not played" } else { result.name }
+      expect summaries.map(summary => "{name} {summary}").has(rows[row])
+    }
+  }
+}
+
+test "the proposed round comes after all the others, played or not" {
+  lines = each(["win 2400 SWE"[..], "loss 2400 SWE"], ["bye"[..], "forfeit_win 2400 SWE"])
+  expect proposal_report(event(lines), samples.opponent("unrated DEN IM WGM"))
+    == "Proposed for round 3: unrated DEN IM WGM\n"
 }
 
 test "a first round that isn't played leaves no games" {
