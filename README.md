@@ -21,8 +21,9 @@ takes the rounds so far, and ends like this:
       loss        no norm: on 9 games, performance 43 short
       not played  no norm: on 9 games, performance 43 short
 
-Without `--norm`, every norm in the rules is judged. The exit code is 0 if one is made (or within
-reach, for `last-round`), 1 if none is, 2 for input that can't be used and 3 if output was lost.
+Without `--norm`, every norm in the rules is judged. The exit code is 0 if one is made, 1 if none
+is, 2 for input that can't be used and 3 if the report couldn't be written. For `last-round`, 0
+means that some result of the proposed game brings a norm, whatever the "not played" row says.
 
 ## The files
 
@@ -71,7 +72,9 @@ pub fn advise(rules_json: Str, event_json: Str) -> (Bool, Outcome?) {
 ```
 
 The search doesn't try each combination of wins, but its time still grows steeply. Judging one norm
-takes milliseconds for a real tournament, about half a second for 50 rounds and over a minute for 100.
+took milliseconds for 13 rounds, and in the slowest events that were tried, 0.2 seconds for 30, 6
+seconds for 50 and 5 minutes for 100. A last round is judged four times. No length is refused, so
+limit it yourself if the events come from strangers.
 
 ## What's proved, and what's only tested
 
@@ -80,7 +83,7 @@ one. Against that definition, for any rules and any event, it's **proved** of th
 
 - A certified set meets every condition on those same games.
 - Each game in it was played and is there once, so a forfeit or a bye never counts.
-- Each game that's left out is one that the rules allow to be left out.
+- Each win, draw or loss that's left out is one that the rules allow to be left out.
 - If any permitted set is a norm, one is certified. None has more games, and none that has as many
   has a higher performance.
 - For each set in a verdict, every count and limit is right, and so are the conditions that are
@@ -104,7 +107,8 @@ the proposed opponent, so it promises nothing if that game is forfeited: see the
 **Only tested** are reading the two files and the options, the exit codes, and all that's printed,
 including the list of the rounds that were left out. On thousands of random events and rules, whole
 verdicts, last-round answers and the numbers that `check` prints for each set are compared with a
-model that tries every subset. The rest is tested on examples.
+model that tries every subset, and on hundreds, so are the rows that `last-round` prints. The rest
+is tested on examples, including the use of the library from another project.
 
 **Checked at run time** are the ranges and the order of what's in the files, and a few indexes, sums
 and preconditions, where a slip would stop the program. The proofs are about calls that return, and
