@@ -172,3 +172,26 @@ test "a slip in the proposed opponent is refused" with scenarios {
     expect result.exit_code == 2 and result.stdout == ""
   })
 }
+
+test "an option that's given twice is refused, even with the same value" with scenarios {
+  (option, command) = each(
+    ("--norm", "check rules event --norm GM --norm IM"),
+    ("--norm", "check --norm=GM rules event --norm GM"),
+    ("--norm", "last-round rules ten-rounds --norm GM --federation GER --norm IM"),
+    ("--rating", "last-round rules ten-rounds --federation GER --rating 2600 --rating 2100"),
+    ("--rating", "last-round rules ten-rounds --federation GER --rating 2600 --rating 2600"),
+    ("--federation", "last-round rules ten-rounds --federation GER --federation GER"),
+  )
+  with_tool(() => {
+    result = run_command(command)
+    expect result.exit_code == 2 and result.stdout == ""
+    expect result.stderr.contains("{option} was given twice")
+  })
+}
+
+test "--title may be repeated" with scenarios {
+  with_tool(() => {
+    result = run_command("last-round rules ten-rounds --federation GER --title IM --title WGM")
+    expect result.exit_code == 0 and result.stdout.contains("round 11: unrated GER IM WGM\n")
+  })
+}
