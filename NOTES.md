@@ -7,9 +7,6 @@ SPEC.md is a brief, so these were decided here. The owner should confirm them.
    twice, and the floor raises the rating in only one of the two games. No minimum number of
    different opponents is checked, so under the example rules, nine draws against the same two
    foreign GMs rated 2600 are a GM norm. The rules could be given such a minimum.
-6. **What if an option is given twice?** The last `--norm`, `--rating` or `--federation` is used,
-   and the report shows which. So `--norm GM --norm IM` judges only IM, and exits with 0 if that's
-   made. It could be refused instead, or both could be judged.
 
 ## Rules that must always hold
 1. A norm is certified only if every condition holds on one and the same set of games.

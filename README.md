@@ -24,6 +24,8 @@ takes the rounds so far, and ends like this:
 Without `--norm`, every norm in the rules is judged. The exit code is 0 if one is made, 1 if none
 is, 2 for input that can't be used and 3 if the report couldn't be written. For `last-round`, 0
 means that some result of the proposed game brings a norm, whatever the "not played" row says.
+Only `--title` may be repeated. Any other option that's given twice is refused, even with the same
+value.
 
 ## The files
 

@@ -91,7 +91,7 @@ fn run(command: Command) -> Answer {
 }
 
 fn main() -> u8 {
-  command = cli.read<Command>("normcheck") catch e { return cli.report(e) }
+  command = cli.read<Command>("normcheck", reject_repeats: true) catch e { return cli.report(e) }
   answer = run(command) catch e {
     return io.report(2, "normcheck: {system.unquoted_line(e.message)}")
   }
