@@ -8,10 +8,12 @@ pub fn sample_rules(name: Str) -> Rules {
   RuleBook.parse(rules_json).rules_for(name) else panic("the sample has this norm")
 }
 
-// Reads an opponent such as "2550 SWE GM" or "unrated DEN".
+// Reads an opponent such as "2550 SWE GM", "unrated DEN" or "2600 GER GM: Weber".
 pub fn opponent(text: Str) -> Opponent {
-  words = text.words().list()
+  (description, name) = text.cut(':')
+  words = description.words().list()
   Opponent {
+    name: (name else "").trim(),
     rating: words[0].to_int().map(rating => Rating(rating)),
     federation: words[1],
     titles: words[2..].map(word => Title.read(word) else panic("a title")),
@@ -55,4 +57,20 @@ pub fn bare_norm_with(round: Int, line: Str) -> List<Game> {
   var lines = bare_norm()
   lines[round - 1] = line
   games(lines)
+}
+
+// Ten games against five people, of whom two are GMs. Nothing else keeps them from being a GM norm.
+pub fn double_round_robin() -> List<Str> {
+  [
+    "draw 2600 GER GM: Weber",
+    "draw 2600 FRA GM: Moreau",
+    "win 2480 SWE IM: Berg",
+    "draw 2470 DEN IM: Nielsen",
+    "win 2450 NOR IM: Dahl",
+    "draw 2600 GER GM: Weber",
+    "draw 2600 FRA GM: Moreau",
+    "draw 2480 SWE IM: Berg",
+    "win 2470 DEN IM: Nielsen",
+    "draw 2450 NOR IM: Dahl",
+  ]
 }

@@ -1,7 +1,7 @@
 import random
 import ./model { Line, Sheet }
 import ./rules { Condition }
-import ./samples { bare_norm, event, sample_rules }
+import ./samples { bare_norm, double_round_robin, event, sample_rules }
 
 fn gm_verdict(lines: [Str], wins: Bool = true, later_rounds: Bool = true) -> Verdict {
   var rules = sample_rules("GM")
@@ -104,6 +104,10 @@ test "no second set is shown unless it's closer than all the games" {
   // With a fourth GM, only those 21 points are missing.
   expect closest_rounds(bare_norm()[..8] + ["loss 2540 DEN GM", "win 2440 FIN GM"]) is none
   expect closest_rounds(bare_norm()[..8] + ["loss 2540 DEN GM"]) is none
+}
+
+test "two GMs who are met twice aren't three GMs" {
+  expect not gm_verdict(double_round_robin()).is_norm()
 }
 
 test "an event with no games has nothing to judge" {
