@@ -100,6 +100,22 @@ fn titles_line(condition: Condition, opponents: [Opponent], quota: TitleQuota) -
   at_least(condition, holders, max(quota.min_count, fewest(opponents.size, quota.min_share)))
 }
 
+// Counts the opponents who hold one of the quota's titles, without counting anyone again.
+pub fn people(opponents: [Opponent], quota: TitleQuota) -> Int {
+  var counted = List<Opponent>()
+  for opponent in opponents {
+    is_counted = opponent.name != ""
+      and counted.any(
+        other => other.name == opponent.name and other.federation == opponent.federation
+      )
+    if not is_counted and quota.titles.any(title => opponent.titles.has(title)) {
+      counted.push(opponent)
+    }
+  }
+
+  counted.size
+}
+
 fn at_least(condition: Condition, actual: Int, limit: Int) -> Line {
   Line { condition, actual, limit, shortfall: if actual < limit { limit - actual } else { 0 } }
 }
@@ -214,5 +230,31 @@ pub fn repetitive_event(edit rng: Rng, max_rounds: Int) -> Event {
     ..event,
     federation: pick(edit rng, ["NOR", "FID", "ISL"]),
     rounds: event.rounds.map(round => Round { ..round, opponent: pick(edit rng, field) }),
+  }
+}
+
+// Both quotas ask for several people.
+pub fn rematch_rules(edit rng: Rng) -> Rules {
+  var rules = if rng.below(4) == 0 { odd_rules(edit rng) } else { random_rules(edit rng) }
+  rules.general.title_holders.min_count = Count(rng.below(5))
+  rules.norm.senior_title_holders.min_count = Count(rng.below(4))
+  rules
+}
+
+// There are few names and federations, so many of these are the same person with another rating or
+// title. Others are namesakes from different federations, or have no name.
+pub fn familiar_opponent(edit rng: Rng) -> Opponent {
+  Opponent {
+    ..random_opponent(edit rng),
+    name: pick(edit rng, ["Berg", "Berg", "Berg", "Dahl", "Dahl", "berg", ""]),
+    federation: pick(edit rng, ["NOR", "SWE", "SWE", "DEN"]),
+  }
+}
+
+pub fn rematch_event(edit rng: Rng, max_rounds: Int) -> Event {
+  event = random_event(edit rng, max_rounds)
+  Event {
+    ..event,
+    rounds: event.rounds.map(round => Round { ..round, opponent: familiar_opponent(edit rng) }),
   }
 }

@@ -1,6 +1,6 @@
 // What a norm is, in the words of the regulations. The claims in the other modules hold the code to
 // this. None of it runs, and it must call none of the code that it judges.
-import ./events { Event, Federation, Game }
+import ./events { Event, Federation, Game, Opponent }
 import ./rules { Condition, Omissions, Rules, Share, TitleQuota }
 
 // Says that the kept games were really played, that none is there twice, and that the rules allow
@@ -146,7 +146,16 @@ pub spec fn fills(quota: TitleQuota, games: [Game]) -> Bool {
 }
 
 pub spec fn holders(quota: TitleQuota, games: [Game]) -> Int {
-  games.count(game => game.opponent.titles.any(title => quota.titles.has(title)))
+  games.count(game => is_holder(quota, game.opponent))
+}
+
+pub spec fn is_holder(quota: TitleQuota, opponent: Opponent) -> Bool {
+  opponent.titles.any(title => quota.titles.has(title))
+}
+
+// Ratings and titles may differ between two games against one person.
+pub spec fn is_same_person(a: Opponent, b: Opponent) -> Bool {
+  a.name != "" and a.name == b.name and a.federation == b.federation
 }
 
 pub spec fn games_against(federation: Federation, games: [Game]) -> Int {

@@ -2,9 +2,9 @@
 part proofs/verdicts
 
 import ./assessments { Assessment, Check, assess }
-import ./events { Event, Federation, Game }
+import ./events { Event, Federation, Game, Opponent }
 import ./regulations { is_closer, is_contender, is_permitted, performance, qualifies }
-import ./rules { Condition, Omissions, Rules }
+import ./rules { Condition, Omissions, Rules, TitleQuota }
 import ./search
 import ./set_laws
 
@@ -111,6 +111,25 @@ pub proof fn nothing_is_padded_or_hidden(rules: Rules, event: Event) {
       if game.outcome != :win and set.games.any(later => later.round > game.round) {
         set.games.has(game)
       }
+    }
+  }
+}
+
+// However often they're met, a few people never pass for more. Name fewer than a quota asks for,
+// and every certificate has a title holder who is none of them.
+pub proof fn few_never_fill_a_quota(
+  rules: Rules,
+  event: Event,
+  quota: TitleQuota,
+  few: [Opponent],
+) {
+  require quota == rules.general.title_holders or quota == rules.norm.senior_title_holders
+  require few.size < quota.min_count
+
+  claim if decide(rules, event) is :norm(set) {
+    any game in set.games {
+      regulations.is_holder(quota, game.opponent)
+        and few.all(person => not regulations.is_same_person(person, game.opponent))
     }
   }
 }

@@ -188,6 +188,22 @@ test "the verdict agrees with the model under odd rules, and when opponents are 
   expect Kind.all.all(kind => seen[kind] > 50)
 }
 
+test "every certificate has as many different people as each quota asks for" {
+  var rng = random.new(17), with_rematch = 0
+  for _ in 0..3000 {
+    rules = model.rematch_rules(edit rng)
+    :norm(set) = decide(rules, model.rematch_event(edit rng, max_rounds: 11)) else continue
+    opponents = set.games.map(game => game.opponent)
+    for quota in [rules.general.title_holders, rules.norm.senior_title_holders] {
+      people = model.people(opponents, quota)
+      expect people >= quota.min_count
+      if people < opponents.count(opponent => quota.is_filled_by(opponent)) { with_rematch += 1 }
+    }
+  }
+
+  expect with_rematch > 200
+}
+
 test "forfeits and byes change nothing but the numbers of the rounds" {
   idle = each("bye", "forfeit_win 2800 FIN GM", "forfeit_loss 1000 NOR")
   lines = ["win 1900 FIN"[..]] + bare_norm() + ["loss 2300 FIN"]
