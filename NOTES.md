@@ -1,22 +1,22 @@
 # Notes
 
 ## Open questions
-SPEC.md is a brief, so these were decided here. The owner should confirm them.
-
-3. **What about an opponent who is met twice?** Every count is of games, so that opponent counts
-   twice, and the floor raises the rating in only one of the two games. No minimum number of
-   different opponents is checked, so under the example rules, nine draws against the same two
-   foreign GMs rated 2600 are a GM norm. The rules could be given such a minimum.
+1. **Does the ticket's case 5 have a row for different senior title holders?** ("Two grandmasters
+   met twice are not three grandmasters".) The case says no, but the ticket's rule says yes: with
+   round 6 against someone new, Moreau is still met twice, so four games against GMs are against
+   three people. The rule is followed, and the row reads "3, at least 3". The norm, the performance
+   and the other rows are as the case says. Cases 2 and 4 show the row with the same figures.
 
 ## Rules that must always hold
 1. A norm is certified only if every condition holds on one and the same set of games.
 2. A forfeit or a bye never counts: not as a game, a point or an opponent.
 3. No game is left out unless the supplied rules allow it.
 4. Scores are exact half points, and no figure is rounded except as the rules say.
-5. Nobody is refused a norm that some permitted set of their games earns.
+5. Nobody is refused a norm that some permitted set of their games earns, also when opponents repeat.
 6. The result that a player is told they need in the last round really brings the norm. So does
    any better result, and no lesser one does.
 7. Every count, limit, shortfall and raised rating that's shown for a set is that set's own.
+8. No norm is certified on a set that has fewer different title holders than a quota's `min_count`.
 
 ## Other rules
 - The rules can permit two kinds of omission, alone or combined: any games that the player won, and
@@ -38,6 +38,8 @@ SPEC.md is a brief, so these were decided here. The owner should confirm them.
   dropped.
 - An unrated opponent gets `unrated_rating` first, and can then be the one raised to the floor.
 - If several opponents share the lowest rating, the earliest round's is raised.
+- A row for different title holders counts in how close a set is only if the set has that row. It's
+  part of the mix of opponents that a closest set must have.
 - An opponent with several titles counts once in each quota that any of them fills.
 - Nobody's eligibility for a title is checked, such as for a women's title. The officer chooses the
   norm.

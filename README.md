@@ -35,6 +35,11 @@ Both are JSON. An unknown name or a value out of range is refused.
 `win`, `draw`, `loss`, `forfeit_win`, `forfeit_loss` or `bye`. An opponent has a three-letter
 `federation`, and may have a `name`, `titles` and a `rating`. Leave the rating out if they're unrated.
 
+Two games are against the same person if both give exactly the same name, which isn't empty, and the
+same federation. Their ratings and titles may differ. An opponent with no name is always a different
+person. So **spell a repeated opponent alike each time, and tell namesakes from one federation
+apart.**
+
 **The rules** ([example](examples/rules.json)) hold all the numbers, and none is built in. The
 example is modeled on FIDE's title regulations but hasn't been checked against the handbook, so
 check it before you rely on it. A share is an exact fraction, such as `"3/5"`.
@@ -43,7 +48,7 @@ check it before you rely on it. A share is an exact fraction, such as `"3/5"`.
 |-|-|
 | `min_games`, `min_score` | The fewest games, and the lowest score as a share of them |
 | `unrated_rating` | What an unrated opponent is taken to be rated |
-| `title_holders` | At least `min_share` and `min_count` of the opponents hold one of `titles` |
+| `title_holders` | At least `min_share` of the games are against holders of one of `titles`, and those are at least `min_count` different people |
 | `federations` | At least `min_foreign` federations besides the player's and those in `not_foreign`; at most `max_own_share` of the opponents from the player's, and `max_single_share` from any one |
 | `omissions` | Whether any `wins` may be left out, and whether all the `later_rounds` after some round may be |
 | `rating_differences` | What's added to the average to give the performance, for each score from 0% to 100% |
@@ -54,6 +59,11 @@ check it before you rely on it. A share is an exact fraction, such as `"3/5"`.
 | `min_performance`, `min_average` | The lowest performance, and the lowest average rating of the opponents |
 | `rating_floor` | The lowest rating in a set is raised to this. Leave it out for no adjustment |
 | `senior_title_holders` | A second quota like `title_holders`, such as three GMs |
+
+A person counts once toward `min_count` if any game against them in the set lists one of the quota's
+titles. Every other count is of games. Where a set has more games that fill a quota than people who
+do, that quota's row is followed by `different title holders` or `different senior title holders`,
+and the library returns that check too.
 
 The average and the percentage are rounded to the nearest whole number, and a half goes up.
 

@@ -35,11 +35,12 @@ pub spec fn Check.is_accurate(self, rules: Rules, own: Federation, games: [Game]
     and @shortfall() == regulations.shortfall(@condition, rules, own, games)
 }
 
-// Says that the figures, and the check of each condition, are what the regulations give.
+// Says that the figures, and the check of each listed condition, are what the regulations give.
 pub spec fn Assessment.is_accurate(self, rules: Rules, own: Federation) -> Bool {
   opaque
   @figures.is_accurate(rules, @games)
-    and @checks.map(check => check.condition) == Condition.all
+    and @checks.map(check => check.condition)
+      == Condition.all.filter(condition => regulations.is_listed(condition, rules, @games))
     and every check in @checks { check.is_accurate(rules, own, @games) }
 }
 
@@ -50,8 +51,20 @@ pub fn assess(rules: Rules, own: Federation, games: [Game]) -> Assessment {
   claim result.is_norm() == regulations.qualifies(rules, own, games)
 
   figures = ratings.figures(rules, games)
-  checks = Condition.all.map(condition => judge(condition, rules, own, games, figures))
+  listed = Condition.all.filter(condition => is_listed(condition, rules, games))
+  checks = listed.map(condition => judge(condition, rules, own, games, figures))
   Assessment { games, figures, checks }
+}
+
+// Unless a title holder is met again, the check of a quota's games covers its people too.
+fn is_listed(condition: Condition, rules: Rules, games: [Game]) -> Bool {
+  claim result == regulations.is_listed(condition, rules, games)
+
+  match condition {
+    :different_title_holders => has_repeat(rules.general.title_holders, games)
+    :different_senior_title_holders => has_repeat(rules.norm.senior_title_holders, games)
+    else => true
+  }
 }
 
 fn judge(
@@ -70,7 +83,9 @@ fn judge(
     :games => games.size
     :score => figures.half_points
     :title_holders => holders(general.title_holders, games)
+    :different_title_holders => different_holders(general.title_holders, games)
     :senior_title_holders => holders(rules.norm.senior_title_holders, games)
+    :different_senior_title_holders => different_holders(rules.norm.senior_title_holders, games)
     :foreign_federations => foreign_federations(rules, own, games)
     :own_federation => games_against(own, games)
     :single_federation => most_from_one_federation(games)
@@ -83,6 +98,27 @@ fn judge(
 
 fn holders(quota: TitleQuota, games: [Game]) -> Int {
   games.count(game => quota.is_filled_by(game.opponent))
+}
+
+fn different_holders(quota: TitleQuota, games: [Game]) -> Int {
+  claim result == regulations.different_holders(quota, games)
+
+  var people = 0
+  for at, game in games {
+    invariant people == regulations.different_holders(quota, games[..at])
+
+    is_counted = games[..at].any(earlier => {
+      earlier.opponent.is_same_person(game.opponent) and quota.is_filled_by(earlier.opponent)
+    })
+
+    if quota.is_filled_by(game.opponent) and not is_counted { people += 1 }
+  }
+
+  people
+}
+
+fn has_repeat(quota: TitleQuota, games: [Game]) -> Bool {
+  holders(quota, games) > different_holders(quota, games)
 }
 
 fn most_from_one_federation(games: [Game]) -> Int {

@@ -37,6 +37,11 @@ pub data Opponent {
   federation: Federation,
 }
 
+// An opponent with no name is never taken for someone who was met before.
+pub fn Opponent.is_same_person(self, other: Opponent) -> Bool {
+  not @name.is_empty() and @name == other.name and @federation == other.federation
+}
+
 // How a game that was played ended, for the player who seeks the norm.
 pub table Outcome | half_points: Int {
   loss            | 0

@@ -80,11 +80,14 @@ fn sheet_for(rules: Rules, own: Str, kept: [Round]) -> Sheet {
   foreign = by_federation.count((name, _) => name != own and not limits.not_foreign.has(name))
   largest = by_federation.values().max() else panic("a set has a game")
 
-  lines: List<Line> = [
+  seniors = rules.norm.senior_title_holders
+  lines: List<Line?> = [
     at_least(:games, n, general.min_games),
     at_least(:score, half_points, fewest(2 * n, general.min_score)),
     titles_line(:title_holders, opponents, general.title_holders),
-    titles_line(:senior_title_holders, opponents, rules.norm.senior_title_holders),
+    people_line(:different_title_holders, opponents, general.title_holders),
+    titles_line(:senior_title_holders, opponents, seniors),
+    people_line(:different_senior_title_holders, opponents, seniors),
     at_least(:foreign_federations, foreign, limits.min_foreign),
     at_most(:own_federation, by_federation.get(own) else 0, most(n, limits.max_own_share)),
     at_most(:single_federation, largest, most(n, limits.max_single_share)),
@@ -92,12 +95,18 @@ fn sheet_for(rules: Rules, own: Str, kept: [Round]) -> Sheet {
     at_least(:performance, performance, rules.norm.min_performance),
   ]
 
-  Sheet { rounds: kept.map(round => round.round), raised, lines }
+  Sheet { rounds: kept.map(round => round.round), raised, lines: lines.filter_map(line => line) }
 }
 
 fn titles_line(condition: Condition, opponents: [Opponent], quota: TitleQuota) -> Line {
   holders = opponents.count(opponent => quota.titles.any(title => opponent.titles.has(title)))
   at_least(condition, holders, max(quota.min_count, fewest(opponents.size, quota.min_share)))
+}
+
+// There's such a line only if more games than people fill the quota.
+fn people_line(condition: Condition, opponents: [Opponent], quota: TitleQuota) -> Line? {
+  if people(opponents, quota) == titles_line(condition, opponents, quota).actual { return none }
+  at_least(condition, people(opponents, quota), quota.min_count)
 }
 
 // Counts the opponents who hold one of the quota's titles, without counting anyone again.
@@ -222,7 +231,7 @@ pub fn random_event(edit rng: Rng, max_rounds: Int) -> Event {
   Event { player: "Ada", federation: "NOR", rounds }
 }
 
-// The player meets a few opponents again and again, so that ratings and whole sets tie.
+// The opponents have no names and are of only a few kinds, so that ratings and whole sets tie.
 pub fn repetitive_event(edit rng: Rng, max_rounds: Int) -> Event {
   field = List.filled_by(1 + rng.below(4), _ => random_opponent(edit rng))
   event = random_event(edit rng, max_rounds)

@@ -30,7 +30,9 @@ pub spec fn is_contender(rules: Rules, own: Federation, games: [Game]) -> Bool {
 // Says that the opponents have the titles and federations that the norm needs.
 pub spec fn has_mix(rules: Rules, own: Federation, games: [Game]) -> Bool {
   holds(:title_holders, rules, own, games)
+    and holds(:different_title_holders, rules, own, games)
     and holds(:senior_title_holders, rules, own, games)
+    and holds(:different_senior_title_holders, rules, own, games)
     and holds(:foreign_federations, rules, own, games)
     and holds(:own_federation, rules, own, games)
     and holds(:single_federation, rules, own, games)
@@ -43,7 +45,9 @@ pub spec fn holds(condition: Condition, rules: Rules, own: Federation, games: [G
     :games => games.size >= general.min_games
     :score => is_at_least(half_points(games), general.min_score, 2 * games.size)
     :title_holders => fills(general.title_holders, games)
+    :different_title_holders => has_enough_people(general.title_holders, games)
     :senior_title_holders => fills(rules.norm.senior_title_holders, games)
+    :different_senior_title_holders => has_enough_people(rules.norm.senior_title_holders, games)
     :foreign_federations => foreign_federations(rules, own, games).size >= federations.min_foreign
     :own_federation => is_at_most(games_against(own, games), federations.max_own_share, games.size)
     :single_federation => every game in games {
@@ -58,13 +62,25 @@ pub spec fn holds(condition: Condition, rules: Rules, own: Federation, games: [G
   }
 }
 
+// Says that a certificate has a row for the condition. It has one for a quota's different people
+// only if they're fewer than the games, since the quota's own row covers them otherwise.
+pub spec fn is_listed(condition: Condition, rules: Rules, games: [Game]) -> Bool {
+  match condition {
+    :different_title_holders => has_repeat(rules.general.title_holders, games)
+    :different_senior_title_holders => has_repeat(rules.norm.senior_title_holders, games)
+    else => true
+  }
+}
+
 // What a certificate gives for a condition, beside its limit. A score is in half points.
 pub spec fn actual(condition: Condition, rules: Rules, own: Federation, games: [Game]) -> Int {
   match condition {
     :games => games.size
     :score => half_points(games)
     :title_holders => holders(rules.general.title_holders, games)
+    :different_title_holders => different_holders(rules.general.title_holders, games)
     :senior_title_holders => holders(rules.norm.senior_title_holders, games)
+    :different_senior_title_holders => different_holders(rules.norm.senior_title_holders, games)
     :foreign_federations => foreign_federations(rules, own, games).size
     :own_federation => games_against(own, games)
     :single_federation => most_from_one_federation(games)
@@ -80,7 +96,9 @@ pub spec fn limit(condition: Condition, rules: Rules, size: Size) -> Int {
     :games => general.min_games
     :score => fewest(general.min_score, 2 * size)
     :title_holders => fewest_holders(general.title_holders, size)
+    :different_title_holders => general.title_holders.min_count
     :senior_title_holders => fewest_holders(rules.norm.senior_title_holders, size)
+    :different_senior_title_holders => rules.norm.senior_title_holders.min_count
     :foreign_federations => general.federations.min_foreign
     :own_federation => most(general.federations.max_own_share, size)
     :single_federation => most(general.federations.max_single_share, size)
@@ -97,12 +115,16 @@ pub spec fn shortfall(condition: Condition, rules: Rules, own: Federation, games
 
 pub spec fn unmet_count(rules: Rules, own: Federation, games: [Game]) -> Int {
   opaque
-  Condition.all.count(condition => not holds(condition, rules, own, games))
+  Condition.all.count(condition => {
+    is_listed(condition, rules, games) and not holds(condition, rules, own, games)
+  })
 }
 
 pub spec fn total_shortfall(rules: Rules, own: Federation, games: [Game]) -> Int {
   opaque
-  Condition.all.sum(condition => shortfall(condition, rules, own, games))
+  Condition.all.sum(condition => {
+    if is_listed(condition, rules, games) { shortfall(condition, rules, own, games) } else { 0 }
+  })
 }
 
 // Says that `games` fails fewer conditions than `other`, or as many by a smaller total.
@@ -151,6 +173,31 @@ pub spec fn holders(quota: TitleQuota, games: [Game]) -> Int {
 
 pub spec fn is_holder(quota: TitleQuota, opponent: Opponent) -> Bool {
   opponent.titles.any(title => quota.titles.has(title))
+}
+
+spec fn has_enough_people(quota: TitleQuota, games: [Game]) -> Bool {
+  different_holders(quota, games) >= quota.min_count
+}
+
+spec fn has_repeat(quota: TitleQuota, games: [Game]) -> Bool {
+  holders(quota, games) > different_holders(quota, games)
+}
+
+// Counts a person at the first game that lists one of the quota's titles for them.
+pub spec fn different_holders(quota: TitleQuota, games: [Game]) -> Int {
+  claim 0 <= result <= holders(quota, games)
+
+  last = games.last() else return 0
+  before = games[..games.size - 1]
+  is_new = is_holder(quota, last.opponent) and not is_counted(quota, before, last.opponent)
+  different_holders(quota, before) + Int(is_new)
+}
+
+// Says that one of the games is against this person, and lists one of the quota's titles.
+pub spec fn is_counted(quota: TitleQuota, games: [Game], person: Opponent) -> Bool {
+  any game in games {
+    is_holder(quota, game.opponent) and is_same_person(game.opponent, person)
+  }
 }
 
 // Ratings and titles may differ between two games against one person.

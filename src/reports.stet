@@ -8,15 +8,17 @@ import ./rules { Condition, Norm }
 import ./verdicts { Verdict }
 
 table label(condition: Condition) -> Str {
-  :games                => "games"
-  :score                => "score"
-  :title_holders        => "title holders"
-  :senior_title_holders => "senior title holders"
-  :foreign_federations  => "foreign federations"
-  :own_federation       => "from own federation"
-  :single_federation    => "from one federation"
-  :average              => "average rating"
-  :performance          => "performance"
+  :games                          => "games"
+  :score                          => "score"
+  :title_holders                  => "title holders"
+  :different_title_holders        => "different title holders"
+  :senior_title_holders           => "senior title holders"
+  :different_senior_title_holders => "different senior title holders"
+  :foreign_federations            => "foreign federations"
+  :own_federation                 => "from own federation"
+  :single_federation              => "from one federation"
+  :average                        => "average rating"
+  :performance                    => "performance"
 }
 
 // Lists every round, so that the verdicts can name games by their numbers.

@@ -31,7 +31,8 @@ pub fn Share.rounded_up(self, total: Size) -> Int { (total * @parts).ceil_div(@w
 // Returns the largest whole number that's at most this share of the total.
 pub fn Share.rounded_down(self, total: Size) -> Int { total * @parts / @whole }
 
-// How many of the opponents have to hold one of some titles.
+// How many of the opponents have to hold one of some titles: a share of the games, and a count of
+// different people.
 pub data TitleQuota { titles: List<Title>, min_share: Share, min_count: Count }
 
 pub fn TitleQuota.is_filled_by(self, opponent: Opponent) -> Bool {
@@ -94,16 +95,18 @@ pub fn Rules.rating_of(self, opponent: Opponent) -> Rating {
 }
 
 // What a set of games is judged on. Each condition sets either a minimum or a maximum.
-pub table Condition    | is_maximum: Bool {
-  games                | false
-  score                | false
-  title_holders        | false
-  senior_title_holders | false
-  foreign_federations  | false
-  own_federation       | true
-  single_federation    | true
-  average              | false
-  performance          | false
+pub table Condition              | is_maximum: Bool {
+  games                          | false
+  score                          | false
+  title_holders                  | false
+  different_title_holders        | false
+  senior_title_holders           | false
+  different_senior_title_holders | false
+  foreign_federations            | false
+  own_federation                 | true
+  single_federation              | true
+  average                        | false
+  performance                    | false
 }
 
 // Returns a condition's minimum or maximum for a set of that many games. A score is in half points.
@@ -114,7 +117,9 @@ pub fn Rules.limit(self, condition: Condition, games: Size) -> Int {
     :games => @general.min_games
     :score => @general.min_score.rounded_up(2 * games)
     :title_holders => @general.title_holders.needed(games)
+    :different_title_holders => @general.title_holders.min_count
     :senior_title_holders => @norm.senior_title_holders.needed(games)
+    :different_senior_title_holders => @norm.senior_title_holders.min_count
     :foreign_federations => @general.federations.min_foreign
     :own_federation => @general.federations.max_own_share.rounded_down(games)
     :single_federation => @general.federations.max_single_share.rounded_down(games)

@@ -2,8 +2,9 @@
 //
 // Once the number of games is fixed, so are the score and every limit, since only wins are left
 // out. What remains is to get the highest rating total from a permitted mix of opponents. The games
-// are taken one at a time, a federation after another. Two selections with the same Mix so far can
-// be completed in the same ways, so only the one with the higher total is carried on.
+// are taken one at a time, a federation after another, and within it a person after another. Two
+// selections with the same Mix so far can be completed in the same ways, so only the one with the
+// higher total is carried on.
 part proofs/search
 
 import ./events { Federation, Game }
@@ -14,12 +15,19 @@ import ./set_laws
 // All that the games still to come need to know about a selection.
 data Mix {
   games: Size = 0,
-  // These three stop at what the norm needs, since more makes no difference.
-  title_holders: Int = 0,
-  senior_title_holders: Int = 0,
+  // The counts in these three stop at what the norm needs, since more makes no difference.
+  title_holders: Holders = Holders {},
+  senior_title_holders: Holders = Holders {},
   foreign_federations: Int = 0,
   from_current_federation: Int = 0,
   has_raised: Bool = false,  // Whether a rating has been raised to the floor.
+}
+
+// How far a selection fills one title quota.
+data Holders {
+  games: Int = 0,
+  people: Int = 0,
+  has_current_person: Bool = false,  // Whether they're counted already, while more are needed.
 }
 
 data Selection { rating_total: Int = 0, rounds: List<Int> = [] }
@@ -37,11 +45,12 @@ data Step {
   is_senior_title_holder: Bool,
   is_foreign: Bool,
   max_from_federation: Int,
+  ends_person: Bool,
   ends_federation: Bool,
   games_after: Size,
 }
 
-// The games are sorted by federation, and the goal is the Mix of a finished set.
+// The games are grouped by federation and by person, and the goal is the Mix of a finished set.
 data Search { rules: Rules, own: Federation, games: List<Game>, goal: Mix }
 
 // Says that `kept` is the pool without some games that may each be left out.
@@ -81,12 +90,25 @@ fn Search.new(rules: Rules, own: Federation, pool: [Game], size: Size) -> Search
 
   goal = Mix {
     games: size,
-    title_holders: rules.limit(:title_holders, size),
-    senior_title_holders: rules.limit(:senior_title_holders, size),
+    title_holders: Holders {
+      games: rules.limit(:title_holders, size),
+      people: rules.limit(:different_title_holders, size),
+    },
+    senior_title_holders: Holders {
+      games: rules.limit(:senior_title_holders, size),
+      people: rules.limit(:different_senior_title_holders, size),
+    },
     foreign_federations: rules.limit(:foreign_federations, size),
   }
 
-  Search { rules, own, games: pool.sorted_by(game => game.opponent.federation), goal }
+  games = pool.sorted_by(game => (game.opponent.federation[..], first_meeting(pool, game)))
+  Search { rules, own, games, goal }
+}
+
+// Returns the first round against this game's opponent. Sorting by it, and not by the name, leaves
+// different people in the order of their rounds, which decides between sets that are as strong.
+fn first_meeting(pool: [Game], game: Game) -> Int {
+  pool.first_where(other => other.opponent.is_same_person(game.opponent))?.round else game.round
 }
 
 // Returns the best selection from all the games, for each Mix that can be reached.
@@ -131,6 +153,7 @@ fn Search.step_at(self, at: Size) -> Step {
     } else {
       single_limit
     },
+    ends_person: at + 1 == @games.size or not @games[at + 1].opponent.is_same_person(game.opponent),
     ends_federation: at + 1 == @games.size or @games[at + 1].opponent.federation != federation,
     games_after: @games.size - at - 1,
   }
@@ -207,6 +230,11 @@ fn Mix.after(self, step: Step, choice: Choice, goal: Mix) -> Mix? {
 
   if choice == :keep_and_raise { next.has_raised = true }
   if step.ends_federation { next.from_current_federation = 0 }
+  if step.ends_person {
+    next.title_holders.has_current_person = false
+    next.senior_title_holders.has_current_person = false
+  }
+
   next
 }
 
@@ -217,13 +245,22 @@ fn Mix.keeping(self, step: Step, goal: Mix) -> Mix? {
   is_new_foreign = step.is_foreign and @from_current_federation == 0
   Mix {
     games: @games + 1,
-    title_holders: count_up(@title_holders, step.is_title_holder, goal.title_holders),
-    senior_title_holders: count_up(
-      @senior_title_holders, step.is_senior_title_holder, goal.senior_title_holders,
+    title_holders: @title_holders.keeping(step.is_title_holder, goal.title_holders),
+    senior_title_holders: @senior_title_holders.keeping(
+      step.is_senior_title_holder, goal.senior_title_holders,
     ),
     foreign_federations: count_up(@foreign_federations, is_new_foreign, goal.foreign_federations),
     from_current_federation: @from_current_federation + 1,
     has_raised: @has_raised,
+  }
+}
+
+fn Holders.keeping(self, is_holder: Bool, goal: Holders) -> Holders {
+  people = count_up(@people, is_holder and not @has_current_person, goal.people)
+  Holders {
+    games: count_up(@games, is_holder, goal.games),
+    people,
+    has_current_person: (@has_current_person or is_holder) and people < goal.people,
   }
 }
 

@@ -177,7 +177,7 @@ test "the verdict agrees with trying every subset" {
   expect seen[:shortened_norm] + seen[:tied_norms] > 400 and seen[:no_closer_set] > 400
 }
 
-test "the verdict agrees with the model under odd rules, and when opponents are met again" {
+test "the verdict agrees with the model under odd rules, and when opponents are alike" {
   var rng = random.new(5), seen = Map<Kind, Int>()
   for _ in 0..6000 {
     rules = model.odd_rules(edit rng)
@@ -188,9 +188,19 @@ test "the verdict agrees with the model under odd rules, and when opponents are 
   expect Kind.all.all(kind => seen[kind] > 50)
 }
 
+test "the verdict agrees with the model when the same people are met again" {
+  var rng = random.new(19), seen = Map<Kind, Int>()
+  for _ in 0..5000 {
+    rules = model.rematch_rules(edit rng)
+    seen.increment(compare_with_model(rules, model.rematch_event(edit rng, max_rounds: 11)))
+  }
+
+  expect Kind.all.all(kind => seen[kind] > 50)
+}
+
 test "every certificate has as many different people as each quota asks for" {
   var rng = random.new(17), with_rematch = 0
-  for _ in 0..3000 {
+  for _ in 0..4000 {
     rules = model.rematch_rules(edit rng)
     :norm(set) = decide(rules, model.rematch_event(edit rng, max_rounds: 11)) else continue
     opponents = set.games.map(game => game.opponent)

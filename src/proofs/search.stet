@@ -6,8 +6,9 @@ spec fn Search.is_valid(self) -> Bool {
   general = @rules.general
   @games.all_distinct(game => game.round)
     and is_grouped(@games)
-    and @goal.title_holders == needed(general.title_holders, @goal.games)
-    and @goal.senior_title_holders == needed(@rules.norm.senior_title_holders, @goal.games)
+    and is_grouped_by_person(@games)
+    and @goal.title_holders.is_goal_for(general.title_holders, @goal.games)
+    and @goal.senior_title_holders.is_goal_for(@rules.norm.senior_title_holders, @goal.games)
     and @goal.foreign_federations == general.federations.min_foreign
     and @goal.from_current_federation == 0
     and not @goal.has_raised
@@ -21,6 +22,20 @@ spec fn is_grouped(games: [Game]) -> Bool {
         or games[at].opponent.federation != games[earlier].opponent.federation
     }
   }
+}
+
+// Says that a person doesn't come back once another has begun.
+spec fn is_grouped_by_person(games: [Game]) -> Bool {
+  every at in 1..games.size {
+    every earlier in 0..at {
+      regulations.is_same_person(games[at].opponent, games[at - 1].opponent)
+        or not regulations.is_same_person(games[at].opponent, games[earlier].opponent)
+    }
+  }
+}
+
+spec fn Holders.is_goal_for(self, quota: rules.TitleQuota, size: Int) -> Bool {
+  @games == needed(quota, size) and @people == quota.min_count and not @has_current_person
 }
 
 spec fn needed(quota: rules.TitleQuota, size: Int) -> Int {
@@ -57,6 +72,9 @@ spec fn Search.is_step(self, at: Size, step: Step) -> Bool {
       == regulations.holders(@rules.norm.senior_title_holders, [game])
     and step.is_foreign == regulations.is_foreign(@rules, @own, federation)
     and step.max_from_federation == @cap(federation)
+    and step.ends_person
+      == (at + 1 == @games.size
+        or not regulations.is_same_person(@games[at + 1].opponent, game.opponent))
     and step.ends_federation
       == (at + 1 == @games.size or @games[at + 1].opponent.federation != federation)
     and step.games_after == @games.size - at - 1
@@ -64,8 +82,6 @@ spec fn Search.is_step(self, at: Size, step: Step) -> Bool {
 
 // Says that `mix` is the Mix of `kept`, which was chosen from the games before `at`.
 spec fn Search.is_mix_of(self, at: Int, mix: Mix, kept: [Game]) -> Bool {
-  holders = regulations.holders(@rules.general.title_holders, kept)
-  seniors = regulations.holders(@rules.norm.senior_title_holders, kept)
   foreign = regulations.foreign_federations(@rules, @own, kept).size
   current = if 0 <= at < @games.size {
     games_against(@games[at].opponent.federation, kept)
@@ -74,10 +90,26 @@ spec fn Search.is_mix_of(self, at: Int, mix: Mix, kept: [Game]) -> Bool {
   }
 
   mix.games == kept.size
-    and mix.title_holders == min(holders, @goal.title_holders)
-    and mix.senior_title_holders == min(seniors, @goal.senior_title_holders)
+    and @is_count_of(at, mix.title_holders, @rules.general.title_holders, kept)
+    and @is_count_of(at, mix.senior_title_holders, @rules.norm.senior_title_holders, kept)
     and mix.foreign_federations == min(foreign, @goal.foreign_federations)
     and mix.from_current_federation == current
+}
+
+// Says that `holders` is how far `kept`, which was chosen from the games before `at`, fills a
+// quota.
+spec fn Search.is_count_of(
+  self,
+  at: Int,
+  holders: Holders,
+  quota: rules.TitleQuota,
+  kept: [Game],
+) -> Bool {
+  people = regulations.different_holders(quota, kept)
+  is_counted = 0 <= at < @games.size and regulations.is_counted(quota, kept, @games[at].opponent)
+  holders.games == min(regulations.holders(quota, kept), needed(quota, @goal.games))
+    and holders.people == min(people, quota.min_count)
+    and holders.has_current_person == (is_counted and people < quota.min_count)
 }
 
 spec fn Search.total(self, has_raised: Bool, kept: [Game]) -> Int {
