@@ -1,5 +1,7 @@
 // These tests run the real main on a simulated machine.
+import json
 import server/scenarios { CommandResult, run_command, write_file }
+import ./samples { double_round_robin }
 
 const rules_file: Str = embed "../examples/rules.json"
 const event_file: Str = embed "../examples/event.json"
@@ -193,5 +195,134 @@ test "--title may be repeated" with scenarios {
   with_tool(() => {
     result = run_command("last-round rules ten-rounds --federation GER --title IM --title WGM")
     expect result.exit_code == 0 and result.stdout.contains("round 11: unrated GER IM WGM\n")
+  })
+}
+
+// Runs a command on an event with these rounds, and takes the padding out of what it prints.
+fn run_on(lines: [Str], command: Str, options: Str = "--norm GM") -> CommandResult {
+  write_file("rounds", json.encode(samples.event(lines)))
+  result = run_command("{command} rules rounds {options}")
+  rows = result.stdout.lines().map(line => line.words().list().join(" ") + "\n")
+  CommandResult { ..result, stdout: rows.join("") }
+}
+
+fn has_rows(result: CommandResult, rows: [Str]) -> Bool {
+  rows.all(row => result.stdout.lines().has(row))
+}
+
+const all_ten = "rounds 1, 2, 3, 4, 5, 6, 7, 8, 9, 10"
+
+test "a double round robin with two GMs is one short, even with a forfeit by a third"
+    with scenarios {
+  expected = """
+    GM norm: not made, on any set of games that the rules permit
+      Played: {all_ten}
+        games                             10  at least 9
+        score                            6.5  at least 3.5
+        title holders                     10  at least 5
+        different title holders            5  at least 0
+        senior title holders               4  at least 4
+        different senior title holders     2  at least 3     1 short
+        foreign federations                4  at least 2
+        from own federation                2  at most 6
+        from one federation                2  at most 6
+        average rating                  2520  at least 2380
+        performance                     2630  at least 2600
+
+    """
+  lines = each(double_round_robin(), double_round_robin() + ["forfeit_win 2500 IND GM: Rao"])
+  with_tool(() => {
+    write_file("rounds", json.encode(samples.event(lines)))
+    result = run_command("check rules rounds --norm GM")
+    expect result.exit_code == 1 and result.stdout.ends_with(expected)
+  })
+}
+
+test "a double round robin with enough different title holders is a norm" with scenarios {
+  with_tool(() => {
+    im = run_on(double_round_robin(), "check", "--norm IM")
+    expect im.exit_code == 0
+    expect has_rows(im, ["Certified: {all_ten}", "different senior title holders 5 at least 3"])
+
+    var lines = double_round_robin()
+    lines[2] = "win 2480 SWE GM: Berg"
+    lines[7] = "draw 2480 SWE GM: Berg"
+    gm = run_on(lines, "check")
+    expect gm.exit_code == 0 and has_rows(gm, [
+      "Certified: {all_ten}",
+      "senior title holders 6 at least 4",
+      "different senior title holders 3 at least 3",
+    ])
+  })
+}
+
+test "a GM in a round that's left out brings nobody" with scenarios {
+  with_tool(() => {
+    result = run_on(double_round_robin()[..9] + ["loss 2500 IND GM: Rao"], "check")
+    expect result.exit_code == 1 and not result.stdout.contains("Closest")
+    expect has_rows(result, [
+      "Played: {all_ten}",
+      "different senior title holders 3 at least 3",
+      "performance 2597 at least 2600 3 short",
+    ])
+  })
+}
+
+test "a win over the third GM is kept, though another would give a higher rating" with scenarios {
+  cycle: List<Str> = [
+    "draw 2600 GER GM: Weber",
+    "draw 2600 FRA GM: Moreau",
+    "win 2420 SWE IM: Berg",
+    "draw 2420 DEN IM: Nielsen",
+  ]
+
+  with_tool(() => {
+    result = run_on(cycle + cycle + ["win 2210 NOR FM: Haugen", "win 2150 FIN GM: Lind"], "check")
+    expect result.exit_code == 0 and has_rows(result, [
+      "left out: round 9",
+      "rating raised: round 10, from 2150 to 2200",
+      "different senior title holders 3 at least 3",
+      "performance 2601 at least 2600",
+    ])
+  })
+}
+
+test "another rating doesn't make another person" with scenarios {
+  var lines = double_round_robin()
+  lines[5] = "draw 2610 GER GM: Weber"
+  with_tool(() => {
+    result = run_on(lines, "check")
+    expect result.exit_code == 1
+    expect has_rows(result, ["different senior title holders 2 at least 3 1 short"])
+  })
+}
+
+test "another name or federation makes another person, and so does no name" with scenarios {
+  var lines = double_round_robin()
+  lines[5] = each(
+    "draw 2600 GER GM: Wolf",
+    "draw 2600 GER GM: weber",
+    "draw 2600 AUT GM: Weber",
+    "draw 2600 GER GM",
+  )
+  with_tool(() => {
+    result = run_on(lines, "check")
+    expect result.exit_code == 0 and has_rows(result, [
+      "Certified: {all_ten}",
+      "different title holders 6 at least 0",
+      "different senior title holders 3 at least 3",  // Moreau is still met twice. See NOTES.md.
+      "performance 2630 at least 2600",
+    ])
+  })
+}
+
+test "a quota that nobody fills twice has no row for its people" with scenarios {
+  var lines = double_round_robin()
+  lines[5] = "draw 2600 GER GM: Wolf"
+  lines[6] = "draw 2600 FRA GM: Martin"
+  with_tool(() => {
+    result = run_on(lines, "check")
+    expect result.exit_code == 0 and has_rows(result, ["different title holders 7 at least 0"])
+    expect not result.stdout.contains("different senior")
   })
 }

@@ -128,6 +128,14 @@ fn Assessment.sheet(self) -> Sheet {
   }
 }
 
+fn Verdict.sheets(self) -> List<Sheet> {
+  match self {
+    :norm(set) => [set.sheet()]
+    :no_norm(shortfall) => [shortfall.all_games.sheet(), shortfall.nearest().sheet()]
+    :no_games => []
+  }
+}
+
 type Kind = whole_norm | shortened_norm | tied_norms | closer_set | no_closer_set | nothing_played
 
 // Compares all that the verdict says with the model, and returns what kind of case it was.
@@ -212,6 +220,20 @@ test "every certificate has as many different people as each quota asks for" {
   }
 
   expect with_rematch > 200
+}
+
+test "names change no answer if nobody is met twice, even between sets that tie" {
+  var rng = random.new(23)
+  for _ in 0..2000 {
+    rules = model.random_rules(edit rng)
+    nameless = model.repetitive_event(edit rng, max_rounds: 11)
+    var named = copy nameless
+    for at in 0..named.rounds.size {
+      if edit named.rounds[at].opponent is some(opponent) { opponent.name = "{99 - at}" }
+    }
+
+    expect decide(rules, named).sheets() == decide(rules, nameless).sheets()
+  }
 }
 
 test "forfeits and byes change nothing but the numbers of the rounds" {
