@@ -21,6 +21,9 @@ takes the rounds so far, and ends like this:
       loss        no norm: on 9 games, performance 43 short
       not played  no norm: on 9 games, performance 43 short
 
+If the last opponent was met before, give their `--name` as the event spells it. Without it, they're
+taken to be a new person.
+
 Without `--norm`, every norm in the rules is judged. The exit code is 0 if one is made, 1 if none
 is, 2 for input that can't be used and 3 if the report couldn't be written. For `last-round`, 0
 means that some result of the proposed game brings a norm, whatever the "not played" row says.

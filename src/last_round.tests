@@ -42,20 +42,35 @@ test "a norm that's already made is safe only if later rounds may be left out" {
   expect result.needed() is none and result.unplayed.is_norm()
 }
 
+// Compares each result with the model, and returns the one that's needed.
+fn compare_with_model(rules: Rules, so_far: Event, proposed: Opponent) -> Outcome? {
+  needed = outlook(rules, so_far, proposed).needed()
+  for half_points, result in [RoundResult.loss, RoundResult.draw, RoundResult.win] {
+    last = Round { round: so_far.rounds.size + 1, result, opponent: proposed }
+    norms = model.all_norms(rules, Event { ..so_far, rounds: so_far.rounds + [last] })
+    expect (norms.size > 0) == (needed is some(least) and half_points >= least.half_points)
+  }
+
+  needed
+}
+
 test "the result that's needed, and every better one, is a norm by trying every subset" {
   var rng = random.new(7), seen = Set<Outcome?>()
   for _ in 0..1500 {
     rules = model.random_rules(edit rng)
     so_far = model.random_event(edit rng, max_rounds: 9)
-    proposed = model.random_opponent(edit rng)
-    needed = outlook(rules, so_far, proposed).needed()
-    seen.add(needed)
+    seen.add(compare_with_model(rules, so_far, model.random_opponent(edit rng)))
+  }
 
-    for half_points, result in [RoundResult.loss, RoundResult.draw, RoundResult.win] {
-      last = Round { round: so_far.rounds.size + 1, result, opponent: proposed }
-      norms = model.all_norms(rules, Event { ..so_far, rounds: so_far.rounds + [last] })
-      expect (norms.size > 0) == (needed is some(least) and half_points >= least.half_points)
-    }
+  expect seen.size == 4
+}
+
+test "the result that's needed is exact when opponents repeat, the last one too" {
+  var rng = random.new(29), seen = Set<Outcome?>()
+  for _ in 0..1500 {
+    rules = model.rematch_rules(edit rng)
+    so_far = model.rematch_event(edit rng, max_rounds: 9)
+    seen.add(compare_with_model(rules, so_far, model.familiar_opponent(edit rng)))
   }
 
   expect seen.size == 4

@@ -23,10 +23,15 @@ data Proposal {
   federation: Federation,  // the opponent's federation, such as GER
   rating: Rating?,         // the opponent's rating, unless they're unrated
   titles: List<Title>,     // a title that the opponent holds
+  name: Text = "",         // the opponent's name, spelled as in the event if they were met before
 }
 
 Command is cli.Cli
-Proposal is cli.Cli { federation as "--federation CODE", titles as "--title TITLE" }
+
+Proposal is cli.Cli {
+  federation as "--federation CODE", titles as "--title TITLE", name as "--name NAME"
+}
+
 Inputs is cli.Cli { rules as "RULES", event as "EVENT", norm as "--norm NAME" }
 
 data BadInput { message: Text }
@@ -67,6 +72,7 @@ fn preview(inputs: Inputs, proposal: Proposal) -> Answer {
   all_rules = read_rules(inputs)
   event = read_event(inputs)
   opponent = Opponent {
+    name: proposal.name,
     rating: proposal.rating,
     titles: proposal.titles,
     federation: proposal.federation,

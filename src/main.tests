@@ -183,6 +183,7 @@ test "an option that's given twice is refused, even with the same value" with sc
     ("--rating", "last-round rules ten-rounds --federation GER --rating 2600 --rating 2100"),
     ("--rating", "last-round rules ten-rounds --federation GER --rating 2600 --rating 2600"),
     ("--federation", "last-round rules ten-rounds --federation GER --federation GER"),
+    ("--name", "last-round rules ten-rounds --federation GER --name Weber --name Weber"),
   )
   with_tool(() => {
     result = run_command(command)
@@ -324,5 +325,32 @@ test "a quota that nobody fills twice has no row for its people" with scenarios 
     result = run_on(lines, "check")
     expect result.exit_code == 0 and has_rows(result, ["different title holders 7 at least 0"])
     expect not result.stdout.contains("different senior")
+  })
+}
+
+const against_german_gm = "--norm GM --federation GER --rating 2600 --title GM"
+
+test "a last round against a GM who was met before brings no new one" with scenarios {
+  with_tool(() => {
+    result = run_on(double_round_robin(), "last-round", "{against_german_gm} --name Weber")
+    expect result.exit_code == 1 and has_rows(result, [
+      "Proposed for round 11: 2600 GER GM Weber",
+      "GM norm: no result is enough",
+      "win no norm: on 11 games, different senior title holders 1 short",
+    ])
+  })
+}
+
+test "a last opponent with another name, or with none, is a new person" with scenarios {
+  (option, shown) = each(("--name Wolf", " Wolf"), ("", ""), ("--name=", ""))
+  with_tool(() => {
+    result = run_on(double_round_robin(), "last-round", "{against_german_gm} {option}")
+    expect result.exit_code == 0 and has_rows(result, [
+      "Proposed for round 11: 2600 GER GM{shown}",
+      "GM norm: a draw is enough",
+      "win norm on 11 games, performance 2660",
+      "draw norm on 11 games, performance 2629",
+      "loss no norm: on 11 games, performance 8 short",
+    ])
   })
 }

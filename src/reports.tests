@@ -1,4 +1,4 @@
-import random
+import random { Rng }
 import ./events { Round, RoundResult }
 import ./model { Line, Sheet }
 import ./rules { Rules }
@@ -76,11 +76,20 @@ fn model_report(title: Str, sheets: [Sheet], set: Assessment) -> List<Text> {
   lines + sheet.lines.map(line => model_line(line))
 }
 
+fn draw_case(edit rng: Rng, at: Int, has_rematches: Bool, max_rounds: Int) -> (Rules, Event) {
+  if has_rematches {
+    return (model.rematch_rules(edit rng), model.rematch_event(edit rng, max_rounds))
+  }
+
+  rules = if at % 2 == 0 { model.random_rules(edit rng) } else { model.odd_rules(edit rng) }
+  (rules, model.random_event(edit rng, max_rounds))
+}
+
 test "every number that's printed for a set is the model's" {
   var rng = random.new(11), titles = Set<Text>()
+  has_rematches = each(false, true)
   for at in 0..2000 {
-    rules = if at % 2 == 0 { model.random_rules(edit rng) } else { model.odd_rules(edit rng) }
-    tournament = model.random_event(edit rng, max_rounds: 9)
+    (rules, tournament) = draw_case(edit rng, at, has_rematches, max_rounds: 9)
     sheets = model.permitted_sets(rules, tournament)
     verdict = decide(rules, tournament)
 
@@ -164,10 +173,15 @@ fn model_summaries(rules: Rules, tournament: Event) -> List<Text> {
 
 test "every row that's printed for a last round is the model's" {
   var rng = random.new(13)
+  has_rematches = each(false, true)
   for at in 0..600 {
-    rules = if at % 2 == 0 { model.random_rules(edit rng) } else { model.odd_rules(edit rng) }
-    so_far = model.random_event(edit rng, max_rounds: 10)
-    opponent = model.random_opponent(edit rng)
+    (rules, so_far) = draw_case(edit rng, at, has_rematches, max_rounds: 10)
+    opponent = if has_rematches {
+      model.familiar_opponent(edit rng)
+    } else {
+      model.random_opponent(edit rng)
+    }
+
     rows = unpadded(outlook_report(rules.norm, last_round.outlook(rules, so_far, opponent)))[1..]
     expect rows.size == 4
 
