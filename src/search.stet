@@ -168,6 +168,7 @@ fn advance(best: Map<Mix, Selection>, step: Step, goal: Mix) -> Map<Mix, Selecti
   claim every mix, selection in result { is_extension(best, mix, selection, step, goal) }
 
   var next = Map<Mix, Selection>()
+  next.reserve(2 * best.size)
   for mix, selection in best {
     invariant every done, earlier in best {
       _rest.has(done)
@@ -207,7 +208,9 @@ fn offer(
   rating_total = selection.rating_total + step.rating_gain(choice)
   if next.get(next_mix) is some(rival) and rival.rating_total >= rating_total { return }
 
-  var rounds = copy selection.rounds
+  var rounds = List<Int>()
+  rounds.reserve(selection.rounds.size + 1)  // A plain copy would be moved again by the push.
+  rounds.extend(selection.rounds)
   if choice != :omit { rounds.push(step.round) }
   next[next_mix] = Selection { rating_total, rounds }
 }
