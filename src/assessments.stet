@@ -39,8 +39,7 @@ pub spec fn Check.is_accurate(self, rules: Rules, own: Federation, games: [Game]
 pub spec fn Assessment.is_accurate(self, rules: Rules, own: Federation) -> Bool {
   opaque
   @figures.is_accurate(rules, @games)
-    and @checks.map(check => check.condition)
-      == Condition.all.filter(condition => regulations.is_listed(condition, rules, @games))
+    and @checks.map(check => check.condition) == regulations.listed_conditions(rules, @games)
     and every check in @checks { check.is_accurate(rules, own, @games) }
 }
 

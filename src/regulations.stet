@@ -62,6 +62,10 @@ pub spec fn holds(condition: Condition, rules: Rules, own: Federation, games: [G
   }
 }
 
+pub spec fn listed_conditions(rules: Rules, games: [Game]) -> [Condition] {
+  Condition.all.filter(condition => is_listed(condition, rules, games))
+}
+
 // Says that a certificate has a row for the condition. It has one for a quota's different people
 // only if they're fewer than the games, since the quota's own row covers them otherwise.
 pub spec fn is_listed(condition: Condition, rules: Rules, games: [Game]) -> Bool {
@@ -115,16 +119,12 @@ pub spec fn shortfall(condition: Condition, rules: Rules, own: Federation, games
 
 pub spec fn unmet_count(rules: Rules, own: Federation, games: [Game]) -> Int {
   opaque
-  Condition.all.count(condition => {
-    is_listed(condition, rules, games) and not holds(condition, rules, own, games)
-  })
+  listed_conditions(rules, games).count(condition => not holds(condition, rules, own, games))
 }
 
 pub spec fn total_shortfall(rules: Rules, own: Federation, games: [Game]) -> Int {
   opaque
-  Condition.all.sum(condition => {
-    if is_listed(condition, rules, games) { shortfall(condition, rules, own, games) } else { 0 }
-  })
+  listed_conditions(rules, games).sum(condition => shortfall(condition, rules, own, games))
 }
 
 // Says that `games` fails fewer conditions than `other`, or as many by a smaller total.

@@ -132,6 +132,11 @@ pub proof fn few_never_fill_a_quota(
         and few.all(person => not regulations.is_same_person(person, game.opponent))
     }
   }
+
+  :norm(set) = decide(rules, event) else return
+  prove regulations.holds(:different_title_holders, rules, event.federation, set.games)
+  prove regulations.holds(:different_senior_title_holders, rules, event.federation, set.games)
+  set_laws.holders_are_among(quota, set.games, few)
 }
 
 fn assess_candidates(rules: Rules, event: Event) -> List<Assessment> {

@@ -74,6 +74,36 @@ proof fn stronger_set_is_as_close(rules: Rules, own: Federation, found: [Game], 
     regulations.shortfall(condition, rules, own, found)
       <= regulations.shortfall(condition, rules, own, other)
   }
+
+  unlisted_add_nothing(rules, own, found, Condition.all)
+  unlisted_add_nothing(rules, own, other, Condition.all)
+  sum_le(
+    Condition.all,
+    condition => regulations.shortfall(condition, rules, own, found),
+    condition => regulations.shortfall(condition, rules, own, other),
+  )
+  prove regulations.unmet_count(rules, own, found) <= regulations.unmet_count(rules, own, other)
+}
+
+// A contender has enough different people, so it's as close with those rows as without them.
+proof fn unlisted_add_nothing(
+  rules: Rules,
+  own: Federation,
+  games: [Game],
+  conditions: [Condition],
+) {
+  spec listed = conditions.filter(condition => regulations.is_listed(condition, rules, games))
+
+  require is_contender(rules, own, games)
+
+  claim listed.count(condition => not regulations.holds(condition, rules, own, games))
+    == conditions.count(condition => not regulations.holds(condition, rules, own, games))
+  claim listed.sum(condition => regulations.shortfall(condition, rules, own, games))
+    == conditions.sum(condition => regulations.shortfall(condition, rules, own, games))
+
+  if conditions.size > 0 {
+    unlisted_add_nothing(rules, own, games, conditions[..conditions.size - 1])
+  }
 }
 
 proof fn checks_add_up(rules: Rules, own: Federation, games: [Game], checks: [Check]) {
