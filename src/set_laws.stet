@@ -118,7 +118,7 @@ proof fn people_ignore_order(quota: TitleQuota, a: [Game], b: [Game]) {
   claim different_holders(quota, a) == different_holders(quota, b)
 
   holders_are_named_or_not(quota, a)
-  holders_are_named_or_not(quota, b)
+  holders_are_named_or_not(quota, b)  // So only the lists of names are left to compare.
   same_size(named_holders(quota, a), named_holders(quota, b))
 }
 

@@ -280,7 +280,6 @@ proof fn target_is_followed(
   rest = search.games[at + 1..].filter(each => target.has(each))
   prove longer == if choice == :omit { kept } else { kept + [game] }
   prove search.games.filter(each => target.has(each)) == longer + rest
-  prove longer.size <= search.goal.games <= longer.size + step.games_after
   prove games_against(game.opponent.federation, longer) <= step.max_from_federation
   prove every mix, selection in best {
     if search.is_mix_of(at, mix, kept)
@@ -289,9 +288,7 @@ proof fn target_is_followed(
       search.has_equal(at + 1, next, has_raised or choice == :keep_and_raise, longer)
     }
   } by {
-    prove mix.after(step, choice, search.goal) is not none
     mix_follows(search, at, step, mix, kept, choice)
-    prove is_matched(next, mix, selection, step, choice, search.goal)
   }
 }
 

@@ -70,11 +70,6 @@ proof fn stronger_set_is_as_close(rules: Rules, own: Federation, found: [Game], 
     }
   }
 
-  prove every condition: Condition {
-    regulations.shortfall(condition, rules, own, found)
-      <= regulations.shortfall(condition, rules, own, other)
-  }
-
   unlisted_add_nothing(rules, own, found, Condition.all)
   unlisted_add_nothing(rules, own, other, Condition.all)
   sum_le(
