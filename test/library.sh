@@ -52,6 +52,10 @@ fn main() {
 
   forfeit = Round { round: 1, result: :forfeit_win, opponent }
   print_verdict(norms.decide(gm, Event { player: "Ada", federation: "NOR", rounds: [forfeit] }))
+
+  weber = Opponent { name: "Weber", rating: 2700, titles: [:gm], federation: "GER" }
+  rounds = List.filled_by(9, at => Round { round: at + 1, result: :draw, opponent: weber })
+  print_verdict(norms.decide(gm, Event { player: "Ada", federation: "NOR", rounds }))
 }
 END
 
@@ -64,4 +68,8 @@ rounds [2, 3, 5, 6, 7, 8, 9, 10, 11], performance 2578
 round 2 raised from 1950 to 2200
 performance: 2578 of 2600, 22 short
 no games
+rounds [1, 2, 3, 4, 5, 6, 7, 8, 9], performance 2700
+different_senior_title_holders: 1 of 3, 2 short
+foreign_federations: 1 of 2, 1 short
+single_federation: 9 of 6, 3 short
 END

@@ -24,6 +24,7 @@ cat > rules.json <<END
 END
 
 # Writes 50 wins. Every fifth is against a GM with the given rating, and the rest are against 1500s.
+# The names come round again after the given number of rounds.
 write_event() {
   printf '{"player": "Ada", "federation": "NOR", "rounds": ['
   for round in $(seq 50); do
@@ -35,7 +36,8 @@ write_event() {
     esac
     [ "$round" = 1 ] || printf ,
     printf '{"round": %s, "result": "win", "opponent": ' "$round"
-    printf '{"rating": %s, "titles": [%s], "federation": "%s"}}\n' "$rating" "$titles" "$federation"
+    printf '{"name": "Player %s", ' "$((round % $2))"
+    printf '"rating": %s, "titles": [%s], "federation": "%s"}}\n' "$rating" "$titles" "$federation"
   done
   printf ']}\n'
 }
@@ -54,13 +56,24 @@ expect() {
 }
 
 # The ten GMs leave room for just one 1500, who is raised to the floor.
-write_event 2400 > strong.json
+write_event 2400 50 > strong.json
 expect 0 'games                   11  at least 9' check rules.json strong.json
 
-write_event 2379 > weak.json
+write_event 2379 50 > weak.json
 expect 1 'average rating        2379  at least 2380  1 short' check rules.json weak.json
 expect 0 'GM norm: even a loss is enough' \
   last-round rules.json weak.json --federation FIN --rating 2500
+
+# Everyone is met three or four times, and the ten games against GMs are against three people.
+write_event 2400 15 > three.json
+expect 0 'different senior title holders     3  at least 3' check rules.json three.json
+
+sed 's/"min_count": 3/"min_count": 4/' rules.json > four.json
+expect 1 'different senior title holders     3  at least 4     1 short' check four.json three.json
+expect 1 'GM norm: no result is enough' \
+  last-round four.json three.json --federation DEN --rating 2500 --title GM --name 'Player 5'
+expect 0 'GM norm: even a loss is enough' \
+  last-round four.json three.json --federation DEN --rating 2500 --title GM --name 'Player 6'
 
 expect 2 'no such file or folder' check rules.json missing.json
 
