@@ -12,7 +12,8 @@
 2. A forfeit or a bye never counts: not as a game, a point or an opponent.
 3. No game is left out unless the supplied rules allow it.
 4. Scores are exact half points, and no figure is rounded except as the rules say.
-5. Nobody is refused a norm that some permitted set of their games earns, also when opponents repeat.
+5. Nobody is refused a norm that some permitted set of their games earns, also when opponents
+   repeat.
 6. The result that a player is told they need in the last round really brings the norm. So does
    any better result, and no lesser one does.
 7. Every count, limit, shortfall and raised rating that's shown for a set is that set's own.
@@ -30,7 +31,8 @@
   closer of the two.
 - The closest set is the one that fails the fewest conditions, and then by the smallest total. That
   total adds games, half points and rating points alike, so being one GM short is as close as being
-  one rating point short. This only chooses what a shortfall shows, and never whether there's a norm.
+  one rating point short. This only chooses what a shortfall shows, and never whether there's a
+  norm.
 - A norm that only an unplayed last round keeps isn't within reach: `last-round` says that no result
   is enough and exits with 1, and its "not played" row shows the norm.
 - An event of any length is accepted, though 100 rounds can take minutes.

@@ -88,8 +88,9 @@ pub fn advise(rules_json: Str, event_json: Str) -> (Bool, Outcome?) {
 
 The search doesn't try each combination of wins, but its time still grows steeply. Judging one norm
 took milliseconds for 13 rounds, and in the slowest events that were tried, 0.2 seconds for 30, 6
-seconds for 50 and 5 minutes for 100. A last round is judged four times. No length is refused, so
-limit it yourself if the events come from strangers.
+seconds for 50 and 5 minutes for 100. Meeting everyone twice took up to twice as long as meeting
+different people, and longer still with a high `min_count`. A last round is judged four times. No
+length is refused, so limit it yourself if the events come from strangers.
 
 ## What's proved, and what's only tested
 
@@ -97,13 +98,16 @@ limit it yourself if the events come from strangers.
 one. Against that definition, for any rules and any event, it's **proved** of the library that:
 
 - A certified set meets every condition on those same games.
+- It has at least as many different title holders as each quota's `min_count`, however often any of
+  them was met. People are told apart only by name and federation, as described above.
 - Each game in it was played and is there once, so a forfeit or a bye never counts.
 - Each win, draw or loss that's left out is one that the rules allow to be left out.
 - If any permitted set is a norm, one is certified. None has more games, and none that has as many
   has a higher performance.
 - For each set in a verdict, every count and limit is right, and so are the conditions that are
   marked as unmet and the size of each shortfall. Its score, adjusted average and performance are
-  exact, with only the rounding described above.
+  exact, with only the rounding described above. It has a check of a quota's different people just
+  when they're fewer than the games that fill it.
 - The rating that's said to be raised is the set's lowest, in the earliest round if several are as
   low, with its right round and its values before and after. None is named only if none is due.
 - If there's no norm but a game was played, the shortfall is given on all the games. It's also given
@@ -116,14 +120,17 @@ one. Against that definition, for any rules and any event, it's **proved** of th
 
 **Where the proofs stop.** They begin at the rules and the event as they were read, and end at the
 values that the library returns. They can't show that src/regulations.stet or your rules file says
-what your federation's handbook does. The last-round answer is about a game that's played against
-the proposed opponent, so it promises nothing if that game is forfeited: see the "not played" row.
+what your federation's handbook does, or that two spellings aren't one person. The last-round answer
+is about a game that's played against the proposed opponent, so it promises nothing if that game is
+forfeited: see the "not played" row.
 
 **Only tested** are reading the two files and the options, the exit codes, and all that's printed,
-including the list of the rounds that were left out. On thousands of random events and rules, whole
-verdicts, last-round answers and the numbers that `check` prints for each set are compared with a
-model that tries every subset, and on hundreds, so are the rows that `last-round` prints. The rest
-is tested on examples, including the use of the library from another project.
+including the list of the rounds that were left out. On thousands of random events and rules, with
+and without repeated opponents, whole verdicts, last-round answers and the numbers that `check`
+prints for each set are compared with a model that tries every subset, and on hundreds, so are the
+rows that `last-round` prints. It's also tested on random events that names change no answer if
+nobody is met twice. The rest is tested on examples, including the use of the library from another
+project.
 
 **Checked at run time** are the ranges and the order of what's in the files, and a few indexes, sums
 and preconditions, where a slip would stop the program. The proofs are about calls that return, and
