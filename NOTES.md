@@ -1,11 +1,11 @@
 # Notes
 
 ## Open questions
-1. **Does the ticket's case 5 have a row for different senior title holders?** ("Two grandmasters
-   met twice are not three grandmasters".) The case says no, but the ticket's rule says yes: with
-   round 6 against someone new, Moreau is still met twice, so four games against GMs are against
-   three people. The rule is followed, and the row reads "3, at least 3". The norm, the performance
-   and the other rows are as the case says. Cases 2 and 4 show the row with the same figures.
+1. **Is a letter other than `w` or `m` in a report's column 10 a bad value?** The ticket gives only
+   `w`, so anything else is accepted and isn't a woman. A program that writes `W` or `f` would get no
+   women's norms listed, with no warning.
+2. **Should one player with no federation refuse the whole report?** It does, as a bad value, since
+   any guess could make or spoil an opponent's norm.
 
 ## Rules that must always hold
 1. A norm is certified only if every condition holds on one and the same set of games.
@@ -18,6 +18,10 @@
    any better result, and no lesser one does.
 7. Every count, limit, shortfall and raised rating that's shown for a set is that set's own.
 8. No norm is certified on a set that has fewer different title holders than a quota's `min_count`.
+9. A tournament's list gives each eligible player just what `check` or `last-round` gives on their
+   own rounds. No norm is missed and none is invented.
+10. No answer comes from a report in which two players' lines disagree about a game.
+11. However a report writes an unplayed game, it never counts.
 
 ## Other rules
 - The rules can permit two kinds of omission, alone or combined: any games that the player won, and
@@ -43,9 +47,14 @@
 - A row for different title holders counts in how close a set is only if the set has that row. It's
   part of the mix of opponents that a closest set must have.
 - An opponent with several titles counts once in each quota that any of them fills.
-- Nobody's eligibility for a title is checked, such as for a women's title. The officer chooses the
-  norm.
+- Only a tournament's list heeds who is eligible for a norm. Everywhere else, including `--player`,
+  the officer chooses the norm.
 - Exceptions for a kind of event, such as a national championship or a round robin, are made by
   supplying other rules. A game that the regulations discount is entered as a forfeit or a bye.
 - A rating is 1 to 9999, and 0 isn't taken to mean unrated. The titles are GM, IM, FM, CM, WGM,
   WIM, WFM and WCM.
+- A report may begin with a byte order mark. CR LF is one line end, and any other CR or LF is one too.
+- A report's numbers are digits alone, with or without leading zeros, so an opponent of `0` is none.
+  Its titles, federations and results are in capitals, and a name may be blank.
+- A bad value refuses a report even in a round that's dropped.
+- A game that a report writes as a bye against an opponent is shown as a bye, with that opponent.

@@ -311,7 +311,7 @@ test "another name or federation makes another person, and so does no name" with
     expect result.exit_code == 0 and has_rows(result, [
       "Certified: {all_ten}",
       "different title holders 6 at least 0",
-      "different senior title holders 3 at least 3",  // Moreau is still met twice. See NOTES.md.
+      "different senior title holders 3 at least 3",  // Moreau is still met twice.
       "performance 2630 at least 2600",
     ])
   })
