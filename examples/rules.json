@@ -32,6 +32,7 @@
   "norms": [
     {
       "name": "GM",
+      "not_for": ["GM"],
       "min_performance": 2600,
       "min_average": 2380,
       "rating_floor": 2200,
@@ -39,6 +40,7 @@
     },
     {
       "name": "IM",
+      "not_for": ["GM", "IM"],
       "min_performance": 2450,
       "min_average": 2230,
       "rating_floor": 2050,
@@ -46,6 +48,8 @@
     },
     {
       "name": "WGM",
+      "women_only": true,
+      "not_for": ["GM", "WGM"],
       "min_performance": 2400,
       "min_average": 2180,
       "rating_floor": 2000,
@@ -53,6 +57,8 @@
     },
     {
       "name": "WIM",
+      "women_only": true,
+      "not_for": ["GM", "IM", "WGM", "WIM"],
       "min_performance": 2250,
       "min_average": 2030,
       "rating_floor": 1850,

@@ -85,6 +85,14 @@ pub data Norm {
   min_average: Rating,
   rating_floor: Rating?,  // The lowest rating in a set is raised to this, if there is one.
   senior_title_holders: TitleQuota,
+  women_only: Bool = false,
+  not_for: List<Title> = [],  // Whoever holds one of these doesn't need the norm.
+}
+
+// Only a tournament's list asks this. A verdict is the same whoever the player is.
+pub fn Norm.is_open_to(self, is_woman: Bool, title: Title?) -> Bool {
+  has_no_need = title is some(held) and @not_for.has(held)
+  (is_woman or not @women_only) and not has_no_need
 }
 
 // All that defines one norm.

@@ -21,6 +21,27 @@ test "a cap is its share rounded down" {
   expect [9, 10, 11, 12].map(games => share.rounded_down(games)) == [5, 6, 6, 7]
 }
 
+test "the example's norms are open to those who may hold the title and still need it" {
+  (title, for_a_man, for_a_woman) = each(
+    ("", "GM IM", "GM IM WGM WIM"),
+    ("GM", "", ""),
+    ("IM", "GM", "GM WGM"),
+    ("FM", "GM IM", "GM IM WGM WIM"),
+    ("WGM", "GM IM", "GM IM"),
+    ("WIM", "GM IM", "GM IM WGM"),
+    ("WFM", "GM IM", "GM IM WGM WIM"),
+  )
+  is_woman = each(false, true)
+  open =
+    RuleBook.parse(rules_json).norms.filter(norm => norm.is_open_to(is_woman, Title.read(title)))
+  expect open.map(norm => norm.name).join(" ") == if is_woman { for_a_woman } else { for_a_man }
+}
+
+test "a norm that doesn't say who it's for is open to all" (is_woman: Bool, title: Title?) {
+  norms = RuleBook.parse(samples.open_rules_json()).norms
+  expect norms.all(norm => norm.is_open_to(is_woman, title))
+}
+
 test "a slip in the rule book is refused, and not guessed at" {
   (right, wrong, message) = each(
     (`"3/5"`, `"5/3"`, "must be a fraction"),
@@ -38,6 +59,8 @@ test "a slip in the rule book is refused, and not guessed at" {
     (`"wins": true, `, "", "wins"),
     ("rating_floor", "ratings_floor", "ratings_floor"),
     (`"min_games": 9`, `"min_games": -9`, "min_games"),
+    (`"not_for": ["GM"]`, `"not_for": ["NM"]`, "not_for"),
+    (`"women_only": true`, `"women_only": "yes"`, "women_only"),
   )
   refusal = {
     _ = RuleBook.parse(rules_json.replace(right, wrong))

@@ -4,6 +4,14 @@ import ./rules { RuleBook, Rules }
 
 pub const rules_json: [u8] = embed "../examples/rules.json"
 
+// The example rules, without `women_only` or `not_for`.
+pub fn open_rules_json() -> Text {
+  lines = rules_json.utf8_lossy().lines().map(line => "{line}")
+  lines
+    .filter(line => not line.contains("women_only") and not line.contains(`"not_for"`))
+    .join("\n")
+}
+
 pub fn sample_rules(name: Str) -> Rules {
   RuleBook.parse(rules_json).rules_for(name) else panic("the sample has this norm")
 }
