@@ -82,3 +82,21 @@ pub fn double_round_robin() -> List<Str> {
     "draw 2450 NOR IM: Dahl",
   ]
 }
+
+// A round robin of ten players. Player n is on line n + 1.
+pub const fjord_masters: Str = embed "../examples/report.trf"
+
+// Returns the report with `text` written over one of its lines, from this column on.
+pub fn overwrite(report: Str, line: Int, column: Int, text: Str) -> Text {
+  var lines = report.lines().map(each_line => "{each_line}")
+  var chars = lines[line - 1].char_list()
+  for at, char in text.char_list() {
+    chars.grow_to(max(chars.size, column + at), ' ')
+    chars[column + at - 1] = char
+  }
+
+  lines[line - 1] = Text.from_chars(chars)
+  lines.join("\n") + "\n"
+}
+
+pub fn latin1(text: Str) -> List<u8> { text.char_list().map(char => u8(Int(char))) }

@@ -1,0 +1,130 @@
+// Reads the players' lines of a pairing program's report (TRF), each one by itself.
+import ./events { Federation, Rating, RoundResult, Title }
+
+pub type StartNumber = Int where 1 <= it <= 9999
+
+// What a player's line says of one round.
+pub type Pairing = unpaired | pending(StartNumber) | finished(StartNumber, RoundResult)
+
+pub fn Pairing.opponent(self) -> StartNumber? {
+  match self {
+    :unpaired => none
+    :pending(opponent) | :finished(opponent, _) => opponent
+  }
+}
+
+pub data Player {
+  line: Int,
+  number: StartNumber,
+  is_woman: Bool,
+  title: Title?,
+  name: Text,
+  rating: Rating?,
+  federation: Federation,
+  pairings: List<Pairing>,
+}
+
+// A line may end before the tournament does, and its later rounds are then blank.
+pub fn Player.pairing(self, round: Int) -> Pairing { @pairings.get(round - 1) else :unpaired }
+
+// Why a report is refused, and a line that's at fault, if one is.
+pub data ReportError { line: Int?, reason: Text }
+
+pub ReportError is Shown {
+  fn text(self) -> Text {
+    if @line is some(line) { "line {line}: {@reason}" } else { @reason }
+  }
+}
+
+// Returns the players in the order of their lines.
+pub fn read_players(source: [u8]) -> List<Player> {
+  var players = List<Player>()
+  for at, text in decode(source).replace("\r\n", "\n").replace("\r", "\n").lines() {
+    if text.starts_with("001") {
+      players.push(Line { number: at + 1, chars: text.char_list() }.player())
+    }
+  }
+
+  players
+}
+
+fn decode(source: [u8]) -> Text {
+  content = source.strip_prefix("\u{feff}") else source
+  if content.utf8() is some(text) { text } else { Text.from_latin1(content) }
+}
+
+data Line { number: Int, chars: List<Char> }
+
+fn Line.player(self) -> Player {
+  number = StartNumber.of(@number_in(5, 8, "the start number"))
+    else fail @refusal("the start number must be 1 or more")
+  federation = Federation.of(@columns(54, 56))
+    else fail @refusal("the federation must be three capital letters, such as NOR")
+
+  Player {
+    line: @number,
+    number,
+    is_woman: @columns(10, 10) == "w",
+    title: @title(),
+    name: @columns(15, 47),
+    rating: Rating.of(@number_in(49, 52, "the rating")),  // Only 0 is out of range.
+    federation,
+    pairings: @pairings(),
+  }
+}
+
+fn Line.title(self) -> Title? {
+  text = @columns(11, 13)
+  if text.is_empty() { return none }
+  Title.read(text) else fail @refusal("there's no title {text}")
+}
+
+fn Line.pairings(self) -> List<Pairing> {
+  var pairings = List<Pairing>()
+  for start in 92..=@chars.size by 10 {
+    round = pairings.size + 1
+    opponent = StartNumber.of(@number_in(start, start + 3, "round {round}'s opponent"))
+    symbol = @columns(start + 7, start + 7)
+    pairings.push(
+      read_pairing(opponent, symbol) else fail @refusal("round {round}'s result can't be {symbol}")
+    )
+  }
+
+  pairings
+}
+
+// Returns none if the symbol is neither a result nor blank.
+fn read_pairing(opponent: StartNumber?, symbol: Str) -> Pairing? {
+  if symbol.is_empty() {
+    return if opponent is some(number) { :pending(number) } else { :unpaired }
+  }
+
+  ending = try read_result(symbol)
+  if opponent is some(number) { :finished(number, ending) } else { :unpaired }
+}
+
+fn read_result(symbol: Str) -> RoundResult? {
+  match symbol {
+    "1" => :win
+    "=" => :draw
+    "0" => :loss
+    "+" => :forfeit_win
+    "-" => :forfeit_loss
+    "W" | "D" | "L" | "H" | "F" | "U" | "Z" => :bye
+    else => none
+  }
+}
+
+// The format writes a missing number either as 0 or as a blank, so both give 0.
+fn Line.number_in(self, first: Int, last: Int, what: Str) -> Int {
+  text = @columns(first, last)
+  if text.is_empty() { return 0 }
+  text.parse_digits(10) else fail @refusal("{what} can't be {text}")
+}
+
+// Columns count characters from 1, and are blank past the line's end.
+fn Line.columns(self, first: Int, last: Int) -> Text {
+  Text.from_chars(@chars[min(first - 1, @chars.size)..min(last, @chars.size)]).trim()
+}
+
+fn Line.refusal(self, reason: Str) -> ReportError { ReportError { line: @number, reason } }

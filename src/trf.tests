@@ -1,0 +1,107 @@
+import ./samples { fjord_masters, latin1, overwrite }
+
+// Reads Sæther's line, after writing over it.
+fn edited(column: Int, text: Str) -> Player {
+  read_players(overwrite(fjord_masters, 9, column, text))[7]
+}
+
+test "each value is read from its columns, which count characters" {
+  players = read_players(fjord_masters)
+  expect players.map(player => Int(player.number)) == [1, 2, 3, 4, 5, 6, 7, 8, 9, 10]
+  expect players[7] == Player {
+    line: 9,
+    number: 8,
+    is_woman: true,
+    title: :wfm,
+    name: "Sæther, Åse",
+    rating: 2290,
+    federation: "NOR",
+    pairings: [
+      :finished(3, :loss),
+      :finished(5, :win),
+      :finished(7, :draw),
+      :finished(9, :win),
+      :finished(2, :loss),
+      :finished(4, :loss),
+      :finished(6, :win),
+      :finished(10, :win),
+      :finished(1, :draw),
+    ],
+  }
+
+  expect players[9].title is none and players[9].rating is none and not players[9].is_woman
+}
+
+test "a value may fill its columns, and what's beside them isn't read" {
+  name = "ø".repeat(33)
+  player = edited(4, "#9876#wWIM#{name}#9999#ISL{"#".repeat(35)}1234###=##")
+  expect (player.number, player.title, player.name) == (9876, :wim, name)
+  expect (player.rating, player.federation) == (9999, "ISL")
+  expect player.pairings[..2] == [:finished(1234, :draw), :finished(5, :win)]
+}
+
+test "the encoding and the line ends change nothing" {
+  text = fjord_masters.replace("\n", each("\n", "\r", "\r\n"))
+  source = each(copy text.bytes, latin1(text), copy text.trim_end().bytes)
+  expect read_players(source) == read_players(fjord_masters)
+}
+
+test "a byte order mark doesn't hide the first player" {
+  text = fjord_masters.lines()[1..].join("\n")
+  source = concat(["\u{feff}", each(copy text.bytes, latin1(text))])
+  expect read_players(source) == read_players(text)
+}
+
+test "other lines are ignored, but count toward the line numbers" {
+  players = read_players("\r\n\r 001 x\n002 x\r\n00\n" + fjord_masters)
+  expect players.size == 10 and players[0].line == 7
+}
+
+test "a rating that's blank or 0 is none" {
+  expect edited(49, each("    ", "   0", "0   ", "0000")).rating is none
+}
+
+test "only w is a woman" { expect not edited(10, each("m", " ", "f", "W")).is_woman }
+
+test "each result is read as itself, and as nothing if there's no opponent" {
+  (symbol, pairing) = each(
+    ("1", Pairing.finished(3, :win)),
+    ("=", Pairing.finished(3, :draw)),
+    ("0", Pairing.finished(3, :loss)),
+    ("+", Pairing.finished(3, :forfeit_win)),
+    ("-", Pairing.finished(3, :forfeit_loss)),
+    (each("W", "D", "L", "H", "F", "U", "Z"), Pairing.finished(3, :bye)),
+    (" ", Pairing.pending(3)),
+  )
+  expect edited(99, symbol).pairing(1) == pairing
+  expect edited(92, "{each("    ", "0000", "   0")} - {symbol}").pairing(1) == :unpaired
+}
+
+test "a line is blank past its end" {
+  line = fjord_masters.lines()[8]
+  expect read_players(line.first_chars(56))[0].pairing(1) == :unpaired
+
+  player = read_players(line.first_chars(each(105..109)))[0]
+  expect [1, 2, 3].map(round => player.pairing(round))
+    == [:finished(3, :loss), :pending(5), :unpaired]
+}
+
+test "a bad value is refused, with its line" {
+  (column, text, reason) = each(
+    (5, each("    ", "0000"), "the start number must be 1 or more"),
+    (5, "  +8", "the start number can't be +8"),
+    (11, " NM", "there's no title NM"),
+    (11, " gm", "there's no title gm"),
+    (49, "22 0", "the rating can't be 22 0"),
+    (49, "  -1", "the rating can't be -1"),
+    (
+      54,
+      each("   ", "nor", "NO ", "NØR"),
+      "the federation must be three capital letters, such as NOR",
+    ),
+    (102, "  x5", "round 2's opponent can't be x5"),
+    (109, "w", "round 2's result can't be w"),
+    (182, "0000 - ½", "round 10's result can't be ½"),
+  )
+  expect edited(column, text) fails ReportError { line: 9, reason }
+}
