@@ -100,3 +100,15 @@ pub fn overwrite(report: Str, line: Int, column: Int, text: Str) -> Text {
 }
 
 pub fn latin1(text: Str) -> List<u8> { text.char_list().map(char => u8(Int(char))) }
+
+// Returns the report with these results in a round, for the players on these lines.
+pub fn with_results(report: Str, round: Int, results: [(Int, Str)]) -> Text {
+  var edited = "{report}"
+  for (line, symbol) in results { edited = overwrite(edited, line, 89 + 10 * round, symbol) }
+  edited
+}
+
+// The Fjord Masters, with every game of round 9 pending.
+pub fn before_last_round() -> Text {
+  with_results(fjord_masters, 9, List.filled_by(10, at => (at + 2, " ")))
+}

@@ -1,0 +1,60 @@
+import ./samples { before_last_round, fjord_masters, overwrite, with_results }
+
+// Returns the message with which the report is refused.
+fn refusal_of(report: Str) -> Text {
+  _ = Tournament.parse(report) catch e { return "{e}" }
+  "accepted"
+}
+
+const symbols = "1=0+-WDLHFUZ "
+
+test "two results agree if they're played for a point at most, or unplayed, or pending" {
+  (ours, theirs) = (symbols[each(0..13)..][..1], symbols[each(0..13)..][..1])
+  agree = ["10", "01", "==", "=0", "0=", "00", "  "].has(ours + theirs)
+    or ("+-WDLHFUZ".contains(ours) and "+-WDLHFUZ".contains(theirs))
+  expect refusal_of(with_results(fjord_masters, 9, [(5, ours), (6, theirs)]))
+    == if agree {
+      "accepted"
+    } else {
+      "line 5: in round 9, the result doesn't agree with player 5's"
+    }
+}
+
+test "a pairing that the other line doesn't confirm is refused" {
+  (line, opponent, message) = each(
+    (5, "   4", "line 5: in round 4, the player is their own opponent"),
+    (5, "  11", "line 5: in round 4, there's no player 11"),
+    (5, "   9", "line 5: in round 4, player 9 doesn't have this player as their opponent"),
+    (5, "0000", "line 11: in round 4, player 4 doesn't have this player as their opponent"),
+    (11, "0000", "line 5: in round 4, player 10 doesn't have this player as their opponent"),
+  )
+  expect refusal_of(overwrite(fjord_masters, line, 122, opponent)) == message
+}
+
+test "a game that's on only one line is refused, though the other line ends before it" {
+  expect refusal_of(overwrite(fjord_masters, 5, 182, "   5 w {each("1", "+", "Z", " ")}"))
+    == "line 5: in round 10, player 5 doesn't have this player as their opponent"
+}
+
+test "only the last round may be pending" {
+  expect refusal_of(with_results(fjord_masters, 4, [(5, " "), (11, " ")]))
+    == "line 5: in round 4, there's no result, and it isn't the last round"
+
+  // One game between two others, even a forfeit, makes a later round the last.
+  longer = overwrite(overwrite(before_last_round(), 10, 182, "  10 w +"), 11, 182, "   9 b -")
+  expect refusal_of(longer) == "line 2: in round 9, there's no result, and it isn't the last round"
+}
+
+test "a later round in which nobody has an opponent isn't the last" {
+  expect Tournament.parse(overwrite(before_last_round(), 5, 182, "0000 - H")).last_round == 9
+  expect Tournament.parse(fjord_masters.lines()[1].first_chars(90)).last_round == 0
+}
+
+test "a start number that's repeated is refused, even on the same line again" {
+  expect refusal_of(fjord_masters + fjord_masters.lines()[4])
+    == "line 12: start number 4 is repeated"
+}
+
+test "a report with no players is refused" {
+  expect refusal_of(each("", "012 Fjord Masters\n")) == "it has no players"
+}
