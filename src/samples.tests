@@ -112,3 +112,20 @@ pub fn with_results(report: Str, round: Int, results: [(Int, Str)]) -> Text {
 pub fn before_last_round() -> Text {
   with_results(fjord_masters, 9, List.filled_by(10, at => (at + 2, " ")))
 }
+
+// Player 4's rounds in the Fjord Masters, as an arbiter would type them.
+pub fn solberg(rounds: Size) -> Event {
+  lines: List<Str> = [
+    "draw 2370 NOR FM: 7 Dahl, Ola",
+    "win 2210 FIN: 9 Lind, Aki",
+    "draw 2560 GER GM: 2 Weber, Jan",
+    "win unrated NOR: 10 Haugen, Tor",
+    "win 2400 SWE WGM: 6 Berg, Eva",
+    "win 2290 NOR WFM: 8 Sæther, Åse",
+    "loss 2590 CHN GM: 1 Li, Wei",
+    "win 2530 CHN GM: 3 Li, Wei",
+    "win 2440 DEN IM: 5 Nielsen, Bo",
+  ]
+
+  Event { ..event(lines[..rounds]), player: "4 Solberg, Per" }
+}

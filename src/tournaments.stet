@@ -1,4 +1,5 @@
 // A whole tournament, from a report whose lines agree about every game.
+import ./events { Event, Opponent, Round }
 import ./trf { Pairing, Player, ReportError, StartNumber }
 
 pub type Tournament {
@@ -9,6 +10,47 @@ pub type Tournament {
 pub fn Tournament.parse(source: [u8]) -> Tournament fails ReportError {
   Tournament(trf.read_players(source))
 }
+
+// One player's own rounds. A game that's pending isn't in the event, and comes just after it.
+pub data Scorecard { event: Event, pending: Opponent? }
+
+// Returns none if nobody has this start number.
+pub fn Tournament.scorecard(self, number: StartNumber) -> Scorecard? {
+  player = try @players.get(number)
+  pending: Opponent? = if player.pairing(@last_round) is :pending(other) {
+    @opponent(other)
+  } else {
+    none
+  }
+
+  finished = if pending is none { @last_round } else { @last_round - 1 }
+  rounds = List.filled_by(finished, at => @finished_round(player, at + 1))
+  Scorecard {
+    event: Event { player: numbered_name(player), federation: player.federation, rounds },
+    pending,
+  }
+}
+
+fn Tournament.finished_round(self, player: Player, round: Int) -> Round {
+  match player.pairing(round) {
+    :unpaired => Round { round, result: :bye, opponent: none }
+    :finished(other, ending) => Round { round, result: ending, opponent: @opponent(other) }
+    :pending(_) => panic("only the last round may be pending")
+  }
+}
+
+fn Tournament.opponent(self, number: StartNumber) -> Opponent {
+  player = @players.get(number) else panic("every opponent has a line")
+  Opponent {
+    name: numbered_name(player),
+    rating: player.rating,
+    titles: if player.title is some(title) { [title] } else { [] },
+    federation: player.federation,
+  }
+}
+
+// An event tells people apart by name, so the number is also what keeps namesakes apart.
+fn numbered_name(player: Player) -> Text { "{player.number} {player.name}" }
 
 fn Tournament.new(lines: [Player]) -> Tournament {
   if lines.is_empty() { fail ReportError { line: none, reason: "it has no players" } }

@@ -1,4 +1,5 @@
-import ./samples { before_last_round, fjord_masters, overwrite, with_results }
+import ./events { RoundResult }
+import ./samples { before_last_round, fjord_masters, overwrite, solberg, with_results }
 
 // Returns the message with which the report is refused.
 fn refusal_of(report: Str) -> Text {
@@ -57,4 +58,46 @@ test "a start number that's repeated is refused, even on the same line again" {
 
 test "a report with no players is refused" {
   expect refusal_of(each("", "012 Fjord Masters\n")) == "it has no players"
+}
+
+fn card(report: Str, number: StartNumber) -> Scorecard {
+  Tournament.parse(report).scorecard(number) else panic("the report has this player")
+}
+
+test "a scorecard has the player's rounds, with each name after its start number" {
+  expect card(fjord_masters, 4) == Scorecard { event: solberg(9), pending: none }
+  expect Tournament.parse(fjord_masters).scorecard(11) is none
+}
+
+test "a pending game is kept apart from the rounds so far" {
+  expect card(before_last_round(), 4)
+    == Scorecard { event: solberg(8), pending: samples.opponent("2440 DEN IM: 5 Nielsen, Bo") }
+}
+
+test "an unplayed game keeps its round and its opponent, and isn't a game" {
+  (ours, theirs, ending) = each(
+    ("+", "-", RoundResult.forfeit_win),
+    ("-", "+", RoundResult.forfeit_loss),
+    ("W", "L", RoundResult.bye),
+  )
+  event = card(with_results(fjord_masters, 4, [(5, ours), (11, theirs)]), 4).event
+  expect event.rounds[3] == Round { ..solberg(9).rounds[3], result: ending }
+  expect event.played_games().map(game => game.round) == [1, 2, 3, 5, 6, 7, 8, 9]
+}
+
+test "a line that ends early has byes up to the last round, and none has rounds after it" {
+  report = overwrite(before_last_round() + "001   11{" ".repeat(45)}ISL", 12, 92, "0000 - 1")
+  rounds = card(overwrite(report, 5, 182, "0000 - H"), 11).event.rounds
+  expect rounds == List.filled_by(9, at => Round { round: at + 1, result: :bye, opponent: none })
+  expect card(overwrite(fjord_masters, 5, 182, "0000 - H"), 4).event == solberg(9)
+}
+
+test "namesakes are different people, and someone with no name who is met again isn't" {
+  games = card(fjord_masters, 4).event.played_games()
+  expect not games[6].opponent.is_same_person(games[7].opponent)
+
+  nameless = overwrite(fjord_masters, 2, 15, " ".repeat(33))
+  rematch = overwrite(overwrite(nameless, 2, 182, "   4 w ="), 5, 182, "   1 b =")
+  again = card(rematch, 4).event.played_games()
+  expect again[6].opponent.is_same_person(again[9].opponent)
 }
