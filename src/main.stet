@@ -44,7 +44,7 @@ fn read_rules(inputs: Inputs) -> List<Rules> {
     fail BadInput { message: "can't read the rules: {e}" }
   }
 
-  name = inputs.norm else return book.norms.map(norm => Rules { general: book.general, norm })
+  name = inputs.norm else return book.all_rules()
   [book.rules_for(name) else fail BadInput { message: "the rules have no norm named {name}" }]
 }
 

@@ -148,6 +148,10 @@ pub fn RuleBook.parse(source: [u8]) -> RuleBook fails json.Error {
   json.decode_strict<RuleBook>(source)
 }
 
+pub fn RuleBook.all_rules(self) -> List<Rules> {
+  @norms.map(norm => Rules { general: @general, norm })
+}
+
 pub fn RuleBook.rules_for(self, name: Str) -> Rules? {
   claim (result is not none) == @norms.any(norm => norm.name == name)
   claim if result is some(rules) {

@@ -1,0 +1,54 @@
+import ./rules { RuleBook }
+import ./samples { before_last_round, fjord_masters, overwrite, rules_json, with_results }
+
+fn brief(finding: Finding) -> Text {
+  details = match finding.standing {
+    :made(set) => "{set.figures.performance}"
+    :awaiting(prospect) =>
+      "needs a {prospect.needed}{if prospect.must_be_played { "" } else { ", or no game" }}"
+  }
+
+  "{finding.number} {finding.norm} {details}"
+}
+
+fn listed(report: Str, book: [u8] = rules_json) -> List<Text> {
+  find_norms(RuleBook.parse(book).all_rules(), Tournament.parse(report)).map(found => brief(found))
+}
+
+test "the list goes by start number and then by the rules, whatever the order of the lines" {
+  report = each("{fjord_masters}", fjord_masters.lines().reversed().join("\n"))
+  expect listed(report) == ["4 GM 2619", "7 IM 2518", "8 WGM 2440", "8 WIM 2423"]
+}
+
+test "only those who are eligible are listed" {
+  expect listed(fjord_masters, samples.open_rules_json()).size == 18
+  expect listed(overwrite(fjord_masters, 9, 10, "m")) == ["4 GM 2619", "7 IM 2518"]
+  expect listed(overwrite(fjord_masters, 8, 11, " IM")) == ["4 GM 2619", "8 WGM 2440", "8 WIM 2423"]
+}
+
+test "a player with a pending game is listed for each norm that some result brings" {
+  expect listed(before_last_round()) == [
+    "4 GM needs a win",
+    "7 IM needs a loss",
+    "8 IM needs a win",
+    "8 WGM needs a draw",
+    "8 WIM needs a loss",
+  ]
+  expect listed(with_results(fjord_masters, 9, [(5, " "), (6, " ")]))
+    == ["4 GM needs a win", "7 IM 2518", "8 WGM 2440", "8 WIM 2423"]
+}
+
+test "a norm that's there without the pending game still awaits it" {
+  eight = rules_json.replace(`"min_games": 9`, `"min_games": 8`)
+  expect listed(before_last_round(), eight)[..2]
+    == ["4 GM needs a win", "7 IM needs a loss, or no game"]
+}
+
+test "a norm that every result of the pending game would spoil isn't listed" {
+  // No game may be left out, and Solberg can't afford another opponent as weak as Haugen.
+  strict = rules_json.replace(`true, "later_rounds": true`, `false, "later_rounds": false`)
+  expect listed(fjord_masters, strict).has("4 GM 2619")
+
+  rematch = overwrite(overwrite(fjord_masters, 5, 182, "  10 b"), 11, 182, "   4 w")
+  expect listed(rematch, strict) == ["7 IM 2518", "8 WGM 2440", "8 WIM 2423"]
+}
