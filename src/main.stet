@@ -3,15 +3,18 @@ import cli
 import io
 import system
 import ./events { Event, Federation, Opponent, Rating, Title }
+import ./findings
 import ./last_round
 import ./reports
 import ./rules { RuleBook, Rules }
+import ./tournaments { Tournament }
 import ./verdicts
 
 // Decides whether a tournament performance is a chess title norm.
 type Command =
   | check(Inputs)                 // certify a norm, or explain the shortfall
   | last_round(Inputs, Proposal)  // give the result that's needed in one more round
+  | tournament(Listing)           // list every norm in a pairing program's report
 
 data Inputs {
   rules: cli.File,  // the tables that define the norms, as JSON
@@ -26,6 +29,12 @@ data Proposal {
   name: Text = "",         // the opponent's name, spelled as in the event if they were met before
 }
 
+data Listing {
+  rules: cli.File,   // the tables that define the norms, as JSON
+  report: cli.File,  // the tournament's report, as TRF
+  norm: Text?,       // judge only this norm
+}
+
 Command is cli.Cli
 
 Proposal is cli.Cli {
@@ -33,18 +42,19 @@ Proposal is cli.Cli {
 }
 
 Inputs is cli.Cli { rules as "RULES", event as "EVENT", norm as "--norm NAME" }
+Listing is cli.Cli { rules as "RULES", report as "REPORT", norm as "--norm NAME" }
 
 data BadInput { message: Text }
 
 // `has_norm` says that a norm is made or within reach, and decides the exit code.
 data Answer { text: Text, has_norm: Bool }
 
-fn read_rules(inputs: Inputs) -> List<Rules> {
-  book = RuleBook.parse(io.read(inputs.rules.path())) catch e {
+fn read_rules(file: cli.File, norm: Text?) -> List<Rules> {
+  book = RuleBook.parse(io.read(file.path())) catch e {
     fail BadInput { message: "can't read the rules: {e}" }
   }
 
-  name = inputs.norm else return book.all_rules()
+  name = norm else return book.all_rules()
   [book.rules_for(name) else fail BadInput { message: "the rules have no norm named {name}" }]
 }
 
@@ -54,8 +64,14 @@ fn read_event(inputs: Inputs) -> Event {
   }
 }
 
+fn read_tournament(file: cli.File) -> Tournament {
+  Tournament.parse(io.read(file.path())) catch e {
+    fail BadInput { message: "can't read the report: {e}" }
+  }
+}
+
 fn check(inputs: Inputs) -> Answer {
-  all_rules = read_rules(inputs)
+  all_rules = read_rules(inputs.rules, inputs.norm)
   event = read_event(inputs)
 
   var answer = Answer { text: reports.event_report(event), has_norm: false }
@@ -69,7 +85,7 @@ fn check(inputs: Inputs) -> Answer {
 }
 
 fn preview(inputs: Inputs, proposal: Proposal) -> Answer {
-  all_rules = read_rules(inputs)
+  all_rules = read_rules(inputs.rules, inputs.norm)
   event = read_event(inputs)
   opponent = Opponent {
     name: proposal.name,
@@ -89,10 +105,22 @@ fn preview(inputs: Inputs, proposal: Proposal) -> Answer {
   answer
 }
 
+fn list(listing: Listing) -> Answer {
+  all_rules = read_rules(listing.rules, listing.norm)
+  tournament = read_tournament(listing.report)
+
+  found = findings.find_norms(all_rules, tournament)
+  Answer {
+    text: reports.list_report(tournament.players.size, found),
+    has_norm: not found.is_empty(),
+  }
+}
+
 fn run(command: Command) -> Answer {
   match command {
     :check(inputs) => check(inputs)
     :last_round(inputs, proposal) => preview(inputs, proposal)
+    :tournament(listing) => list(listing)
   }
 }
 

@@ -1,7 +1,7 @@
 // These tests run the real main on a simulated machine.
 import json
 import server/scenarios { CommandResult, run_command, write_file }
-import ./samples { double_round_robin }
+import ./samples { before_last_round, double_round_robin, fjord_masters, overwrite, with_results }
 
 const rules_file: Str = embed "../examples/rules.json"
 const event_file: Str = embed "../examples/event.json"
@@ -183,6 +183,7 @@ test "an option that's given twice is refused, even with the same value" with sc
     ("--rating", "last-round rules ten-rounds --federation GER --rating 2600 --rating 2100"),
     ("--rating", "last-round rules ten-rounds --federation GER --rating 2600 --rating 2600"),
     ("--federation", "last-round rules ten-rounds --federation GER --federation GER"),
+    ("--norm", "tournament rules report --norm GM --norm GM"),
     ("--name", "last-round rules ten-rounds --federation GER --name Weber --name Weber"),
   )
   with_tool(() => {
@@ -352,5 +353,123 @@ test "a last opponent with another name, or with none, is a new person" with sce
       "draw norm on 11 games, performance 2629",
       "loss no norm: on 11 games, performance 8 short",
     ])
+  })
+}
+
+fn run_tournament(report: [u8], options: Str = "") -> CommandResult {
+  write_file("report", report)
+  run_command("tournament rules report {options}")
+}
+
+fn listing(lines: [Str], made: Int, awaiting: Int) -> CommandResult {
+  count = "Players: 10. Norms made: {made}. Awaiting the last round: {awaiting}.\n"
+  CommandResult { stdout: lines.map(line => "{line}\n").join("") + count }
+}
+
+const made_norms: [Str] = [
+  "4 Solberg, Per (NOR): GM norm on 9 games, performance 2619",
+  "7 Dahl, Ola (NOR): IM norm on 9 games, performance 2518",
+  "8 Sæther, Åse (NOR): WGM norm on 9 games, performance 2440",
+  "8 Sæther, Åse (NOR): WIM norm on 9 games, performance 2423",
+]
+
+const awaited_norms: [Str] = [
+  "4 Solberg, Per (NOR): GM norm, a win is needed against 5 Nielsen, Bo; the game must be played",
+  "7 Dahl, Ola (NOR): IM norm, even a loss is enough against 2 Weber, Jan; the game must be played",
+  "8 Sæther, Åse (NOR): IM norm, a win is needed against 1 Li, Wei; the game must be played",
+  "8 Sæther, Åse (NOR): WGM norm, a draw is enough against 1 Li, Wei; the game must be played",
+  "8 Sæther, Åse (NOR): WIM norm, even a loss is enough against 1 Li, Wei; the game must be played",
+]
+
+test "tournament lists the norms that are made, however the report is written" with scenarios {
+  report = each(
+    copy fjord_masters.bytes,
+    fjord_masters.lines().reversed().join("\n").into_bytes(),
+    fjord_masters.replace("\n", "\r\n").into_bytes(),
+    samples.latin1(fjord_masters),
+  )
+  with_tool(() => {
+    expect run_tournament(report) == listing(made_norms, 4, 0)
+    expect run_tournament(report, "--norm IM") == listing([made_norms[1]], 1, 0)
+  })
+}
+
+test "tournament lists what each pending game must bring" with scenarios {
+  with_tool(() => {
+    expect run_tournament(before_last_round()) == listing(awaited_norms, 0, 5)
+    expect run_tournament(with_results(fjord_masters, 9, [(5, " "), (6, " ")]))
+      == listing(awaited_norms[..1] + made_norms[1..], 3, 1)
+  })
+}
+
+test "a game needn't be played if there's a norm without it" with scenarios {
+  with_tool(() => {
+    write_file("rules", rules_file.replace(`"min_games": 9`, `"min_games": 8`))
+    expect run_tournament(before_last_round()).stdout.lines()[..2] == [
+      awaited_norms[0],
+      "7 Dahl, Ola (NOR): IM norm, even a loss is enough against 2 Weber, Jan",
+    ]
+  })
+}
+
+test "a win that's unplayed, or scored as a loss, costs the norm" with scenarios {
+  report = each(
+    with_results(fjord_masters, 4, [(5, "+"), (11, "-")]),
+    with_results(fjord_masters, 4, [(5, "W"), (11, "L")]),
+    with_results(fjord_masters, 4, [(5, "0"), (11, "0")]),
+    overwrite(overwrite(fjord_masters, 5, 122, "0000"), 11, 122, "0000"),
+  )
+  with_tool(() => {
+    expect run_tournament(report, "--norm GM")
+      == CommandResult { ..listing([], 0, 0), exit_code: 1 }
+  })
+}
+
+test "the list heeds who each norm is for, if the rules say" with scenarios {
+  with_tool(() => {
+    expect run_tournament(overwrite(fjord_masters, 9, 10, "m")) == listing(made_norms[..2], 2, 0)
+    expect run_tournament(overwrite(fjord_masters, 8, 11, " IM"))
+      == listing(made_norms[..1] + made_norms[2..], 3, 0)
+
+    write_file("rules", samples.open_rules_json())
+    result = run_tournament(fjord_masters)
+    lines = result.stdout.lines()
+    expect lines.size == 19 and lines[0] == "1 Li, Wei (CHN): WGM norm on 9 games, performance 2406"
+    expect lines[18] == "Players: 10. Norms made: 18. Awaiting the last round: 0."
+  })
+}
+
+test "a report that's refused gives no answer, and names a line that's at fault" with scenarios {
+  disagreement = "line 5: in round 4, the result doesn't agree with player 10's"
+  (report, message) = each(
+    (with_results(fjord_masters, 4, [(11, "1")]), disagreement),
+    (with_results(fjord_masters, 4, [(11, "-")]), disagreement),
+    (
+      with_results(fjord_masters, 4, [(5, " "), (11, " ")]),
+      "line 5: in round 4, there's no result, and it isn't the last round",
+    ),
+    (overwrite(fjord_masters, 10, 11, " NM"), "line 10: there's no title NM"),
+    (fjord_masters.lines()[..10].join("\n"), "line 2: in round 1, there's no player 10"),
+    ("012 Fjord Masters\n", "it has no players"),
+  )
+  with_tool(() => {
+    expect run_tournament(report) == refusal("can't read the report: {message}")
+  })
+}
+
+test "tournament refuses a missing report or an unknown norm" with scenarios {
+  with_tool(() => {
+    expect run_command("tournament rules x")
+      == refusal(`can't read the report: "x": no such file or folder`)
+    expect run_tournament(fjord_masters, "--norm FM") == refusal("the rules have no norm named FM")
+  })
+}
+
+test "a name can't send control characters to the terminal" with scenarios {
+  report = overwrite(overwrite(before_last_round(), 5, 15, "\u{1b}"), 6, 15, "\u{9b}")
+  with_tool(() => {
+    expect run_tournament(report).stdout.starts_with(
+      "4 \u{fffd}olberg, Per (NOR): GM norm, a win is needed against 5 \u{fffd}ielsen, Bo;"
+    )
   })
 }

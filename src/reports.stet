@@ -3,6 +3,7 @@ import printf
 import unicode
 import ./assessments { Assessment, Check }
 import ./events { Event, Opponent, Outcome }
+import ./findings { Finding }
 import ./last_round { Outlook }
 import ./rules { Condition, Norm }
 import ./verdicts { Verdict }
@@ -73,6 +74,25 @@ pub fn outlook_report(norm: Norm, outlook: Outlook) -> Text {
   heading(norm, answer) + indented(unicode.format_table(rows, []))
 }
 
+pub fn list_report(players: Size, found: [Finding]) -> Text {
+  lines = found.map(finding => printf.replace_control_chars(finding_text(finding)) + "\n")
+  made = found.count(finding => finding.standing is :made(_))
+  lines.join("")
+    + "Players: {players}. Norms made: {made}. Awaiting the last round: {found.size - made}.\n"
+}
+
+fn finding_text(finding: Finding) -> Text {
+  answer = match finding.standing {
+    :made(set) => norm_summary(set)
+    :awaiting(prospect) => {
+      warning = if prospect.must_be_played { "; the game must be played" } else { "" }
+      "norm, {need_text(prospect.needed)} against {prospect.opponent.name}{warning}"
+    }
+  }
+
+  "{finding.player} ({finding.federation}): {finding.norm} {answer}"
+}
+
 table need_text(needed: Outcome) -> Str {
   :win  => "a win is needed"
   :draw => "a draw is enough"
@@ -81,8 +101,7 @@ table need_text(needed: Outcome) -> Str {
 
 fn summary(verdict: Verdict) -> Text {
   match verdict {
-    :norm(set) =>
-      "norm on {set.games.size.with_noun("game", "games")}, performance {set.figures.performance}"
+    :norm(set) => norm_summary(set)
     :no_games => "no norm: no games were played"
     :no_norm(shortfall) => {
       set = shortfall.nearest()
@@ -90,6 +109,10 @@ fn summary(verdict: Verdict) -> Text {
       "no norm: on {set.games.size.with_noun("game", "games")}, {reasons.join(", ")}"
     }
   }
+}
+
+fn norm_summary(set: Assessment) -> Text {
+  "norm on {set.games.size.with_noun("game", "games")}, performance {set.figures.performance}"
 }
 
 fn heading(norm: Norm, answer: Str) -> Text {
