@@ -8,6 +8,7 @@ import ./last_round
 import ./reports
 import ./rules { RuleBook, Rules }
 import ./tournaments { Tournament }
+import ./trf { StartNumber }
 import ./verdicts
 
 // Decides whether a tournament performance is a chess title norm.
@@ -30,9 +31,10 @@ data Proposal {
 }
 
 data Listing {
-  rules: cli.File,   // the tables that define the norms, as JSON
-  report: cli.File,  // the tournament's report, as TRF
-  norm: Text?,       // judge only this norm
+  rules: cli.File,       // the tables that define the norms, as JSON
+  report: cli.File,      // the tournament's report, as TRF
+  norm: Text?,           // judge only this norm
+  player: StartNumber?,  // give the whole verdict for this start number, in place of the list
 }
 
 Command is cli.Cli
@@ -42,7 +44,10 @@ Proposal is cli.Cli {
 }
 
 Inputs is cli.Cli { rules as "RULES", event as "EVENT", norm as "--norm NAME" }
-Listing is cli.Cli { rules as "RULES", report as "REPORT", norm as "--norm NAME" }
+
+Listing is cli.Cli {
+  rules as "RULES", report as "REPORT", norm as "--norm NAME", player as "--player NUMBER"
+}
 
 data BadInput { message: Text }
 
@@ -70,10 +75,11 @@ fn read_tournament(file: cli.File) -> Tournament {
   }
 }
 
-fn check(inputs: Inputs) -> Answer {
-  all_rules = read_rules(inputs.rules, inputs.norm)
-  event = read_event(inputs)
+fn Proposal.opponent(self) -> Opponent {
+  Opponent { name: @name, rating: @rating, titles: @titles, federation: @federation }
+}
 
+fn check(all_rules: [Rules], event: Event) -> Answer {
   var answer = Answer { text: reports.event_report(event), has_norm: false }
   for rules in all_rules {
     verdict = verdicts.decide(rules, event)
@@ -84,16 +90,7 @@ fn check(inputs: Inputs) -> Answer {
   answer
 }
 
-fn preview(inputs: Inputs, proposal: Proposal) -> Answer {
-  all_rules = read_rules(inputs.rules, inputs.norm)
-  event = read_event(inputs)
-  opponent = Opponent {
-    name: proposal.name,
-    rating: proposal.rating,
-    titles: proposal.titles,
-    federation: proposal.federation,
-  }
-
+fn preview(all_rules: [Rules], event: Event, opponent: Opponent) -> Answer {
   var answer = Answer { text: reports.event_report(event), has_norm: false }
   answer.text.add(reports.proposal_report(event, opponent))
   for rules in all_rules {
@@ -105,10 +102,7 @@ fn preview(inputs: Inputs, proposal: Proposal) -> Answer {
   answer
 }
 
-fn list(listing: Listing) -> Answer {
-  all_rules = read_rules(listing.rules, listing.norm)
-  tournament = read_tournament(listing.report)
-
+fn list(all_rules: [Rules], tournament: Tournament) -> Answer {
   found = findings.find_norms(all_rules, tournament)
   Answer {
     text: reports.list_report(tournament.players.size, found),
@@ -116,11 +110,24 @@ fn list(listing: Listing) -> Answer {
   }
 }
 
+fn judge_player(all_rules: [Rules], tournament: Tournament, number: StartNumber) -> Answer {
+  card = tournament.scorecard(number)
+    else fail BadInput { message: "the report has no player {number}" }
+  opponent = card.pending else return check(all_rules, card.event)
+  preview(all_rules, card.event, opponent)
+}
+
 fn run(command: Command) -> Answer {
   match command {
-    :check(inputs) => check(inputs)
-    :last_round(inputs, proposal) => preview(inputs, proposal)
-    :tournament(listing) => list(listing)
+    :check(inputs) => check(read_rules(inputs.rules, inputs.norm), read_event(inputs))
+    :last_round(inputs, proposal) =>
+      preview(read_rules(inputs.rules, inputs.norm), read_event(inputs), proposal.opponent())
+    :tournament(listing) => {
+      all_rules = read_rules(listing.rules, listing.norm)
+      tournament = read_tournament(listing.report)
+      number = listing.player else return list(all_rules, tournament)
+      judge_player(all_rules, tournament, number)
+    }
   }
 }
 

@@ -184,6 +184,7 @@ test "an option that's given twice is refused, even with the same value" with sc
     ("--rating", "last-round rules ten-rounds --federation GER --rating 2600 --rating 2600"),
     ("--federation", "last-round rules ten-rounds --federation GER --federation GER"),
     ("--norm", "tournament rules report --norm GM --norm GM"),
+    ("--player", "tournament rules report --player 4 --player 4"),
     ("--name", "last-round rules ten-rounds --federation GER --name Weber --name Weber"),
   )
   with_tool(() => {
@@ -203,7 +204,10 @@ test "--title may be repeated" with scenarios {
 // Runs a command on an event with these rounds, and takes the padding out of what it prints.
 fn run_on(lines: [Str], command: Str, options: Str = "--norm GM") -> CommandResult {
   write_file("rounds", json.encode(samples.event(lines)))
-  result = run_command("{command} rules rounds {options}")
+  unpadded(run_command("{command} rules rounds {options}"))
+}
+
+fn unpadded(result: CommandResult) -> CommandResult {
   rows = result.stdout.lines().map(line => line.words().list().join(" ") + "\n")
   CommandResult { ..result, stdout: rows.join("") }
 }
@@ -453,7 +457,8 @@ test "a report that's refused gives no answer, and names a line that's at fault"
     ("012 Fjord Masters\n", "it has no players"),
   )
   with_tool(() => {
-    expect run_tournament(report) == refusal("can't read the report: {message}")
+    expect run_tournament(report, each("", "--player 1"))
+      == refusal("can't read the report: {message}")
   })
 }
 
@@ -471,5 +476,67 @@ test "a name can't send control characters to the terminal" with scenarios {
     expect run_tournament(report).stdout.starts_with(
       "4 \u{fffd}olberg, Per (NOR): GM norm, a win is needed against 5 \u{fffd}ielsen, Bo;"
     )
+  })
+}
+
+test "--player prints what check prints for that player's rounds" with scenarios {
+  options = each("", "--norm GM")
+  with_tool(() => {
+    write_file("rounds", json.encode(samples.solberg(9)))
+    expect run_tournament(fjord_masters, "--player 4 {options}")
+      == run_command("check rules rounds {options}")
+
+    result = unpadded(run_tournament(fjord_masters, "--player 4 --norm GM"))
+    expect result.exit_code == 0 and result.stdout.starts_with("4 Solberg, Per (NOR)\n")
+    expect not result.stdout.contains("different") and has_rows(result, [
+      "7 loss 2590 CHN GM 1 Li, Wei",
+      "8 win 2530 CHN GM 3 Li, Wei",
+      "Certified: rounds 1, 2, 3, 4, 5, 6, 7, 8, 9",
+      "rating raised: round 4, from 1400 to 2200",
+      "senior title holders 3 at least 3",
+      "average rating 2399 at least 2380",
+      "performance 2619 at least 2600",
+    ])
+  })
+}
+
+test "--player prints what last-round prints if their game is pending" with scenarios {
+  with_tool(() => {
+    write_file("rounds", json.encode(samples.solberg(8)))
+    result = run_tournament(before_last_round(), "--player 4 --norm GM")
+    nielsen = "--federation DEN --rating 2440 --title IM --name '5 Nielsen, Bo'"
+    expect result == run_command("last-round rules rounds --norm GM {nielsen}")
+    expect result.exit_code == 0 and has_rows(unpadded(result), [
+      "Proposed for round 9: 2440 DEN IM 5 Nielsen, Bo",
+      "GM norm: a win is needed",
+      "draw no norm: on 9 games, performance 35 short",
+    ])
+  })
+}
+
+test "--player exits with 1 if there's no norm, and none within reach" with scenarios {
+  with_tool(() => {
+    result = unpadded(run_tournament(fjord_masters, "--player 8 --norm IM"))
+    expect result.exit_code == 1 and has_rows(result, ["performance 2445 at least 2450 5 short"])
+
+    pending = run_tournament(before_last_round(), "--player 8 --norm GM")
+    expect pending.exit_code == 1 and headings(pending) == ["GM norm: no result is enough"]
+  })
+}
+
+test "--player doesn't ask who a norm is for" with scenarios {
+  with_tool(() => {
+    result = unpadded(run_tournament(fjord_masters, "--player 4 --norm WGM"))
+    expect result.exit_code == 0
+    expect has_rows(result, ["WGM norm: made", "performance 2597 at least 2400"])
+  })
+}
+
+test "--player refuses a start number that nobody has" with scenarios {
+  with_tool(() => {
+    expect run_tournament(fjord_masters, "--player 11") == refusal("the report has no player 11")
+
+    result = run_tournament(fjord_masters, "--player {each("0", "-1", "10000", "Dahl")}")
+    expect result.exit_code == 2 and result.stdout == ""
   })
 }
