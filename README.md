@@ -72,17 +72,22 @@ The average and the percentage are rounded to the nearest whole number, and a ha
 
 ## The library
 
-The library reads and prints nothing. [norms.stet](norms.stet) lists its types and its two
+The library reads and prints nothing. [norms.stet](norms.stet) lists its types and its three
 functions. In your own project, run `stet add THIS_FOLDER chess/norms`, and then:
 
 ```stet
-import chess/norms { Event, Opponent, Outcome, RuleBook }
+import chess/norms { Event, Opponent, Outcome, RuleBook, Tournament }
 
 pub fn advise(rules_json: Str, event_json: Str) -> (Bool, Outcome?) {
   gm = RuleBook.parse(rules_json).rules_for("GM") else panic("the rules have a GM norm")
   event = Event.parse(event_json)
   opponent = Opponent { rating: 2505, titles: [:gm], federation: "GER" }
   (norms.decide(gm, event).is_norm(), norms.outlook(gm, event, opponent).needed())
+}
+
+pub fn hopefuls(rules_json: Str, report: [u8]) -> List<Text> {
+  found = norms.find_norms(RuleBook.parse(rules_json).all_rules(), Tournament.parse(report))
+  found.map(finding => "{finding.player}: {finding.norm}")
 }
 ```
 

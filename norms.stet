@@ -4,9 +4,12 @@ pub module
 
 import ./src/assessments
 import ./src/events
+import ./src/findings
 import ./src/last_round
 import ./src/ratings
 import ./src/rules
+import ./src/tournaments
+import ./src/trf
 import ./src/verdicts
 
 // The player's tournament.
@@ -20,6 +23,14 @@ pub type Opponent = events.Opponent
 pub type Federation = events.Federation
 pub type Rating = events.Rating
 pub type Title = events.Title
+
+// A whole tournament, from a pairing program's report.
+pub type Tournament = tournaments.Tournament
+pub type Scorecard = tournaments.Scorecard
+pub type Player = trf.Player
+pub type Pairing = trf.Pairing
+pub type StartNumber = trf.StartNumber
+pub type ReportError = trf.ReportError
 
 // The tables that define the norms.
 pub type RuleBook = rules.RuleBook
@@ -46,6 +57,9 @@ pub type Figures = ratings.Figures
 pub type Adjustment = ratings.Adjustment
 pub type Percent = ratings.Percent
 pub type Outlook = last_round.Outlook
+pub type Finding = findings.Finding
+pub type Standing = findings.Standing
+pub type Prospect = findings.Prospect
 
 // Certifies the longest qualifying set of games that the rules permit, or gives the shortfall.
 pub fn decide(rules: Rules, event: Event) -> Verdict {
@@ -61,4 +75,13 @@ pub fn outlook(rules: Rules, event: Event, opponent: Opponent) -> Outlook {
   claim result == last_round.outlook(rules, event, opponent)  // So all that's proved there holds.
 
   last_round.outlook(rules, event, opponent)
+}
+
+// Lists each eligible player's norms that are made, or that their pending game can bring. The list
+// goes by start number, and then in the order of `all_rules`.
+pub fn find_norms(all_rules: [Rules], tournament: Tournament) -> List<Finding> {
+  claim terminates
+  claim result == findings.find_norms(all_rules, tournament)  // So all that's proved there holds.
+
+  findings.find_norms(all_rules, tournament)
 }

@@ -6,18 +6,21 @@ library=$(cd "$(dirname "$0")/.." && pwd)
 stet new caller tool empty > /dev/null
 cd caller
 stet add "$library" chess/norms
-cp "$library"/examples/*.json src/
+cp "$library"/examples/*.json "$library"/examples/report.trf src/
 
 # The example is taken from the README, so that what users copy is what's tested.
 sed -n '/^```stet$/,/^```$/p' "$library/README.md" | grep -v '^```' > src/example.stet
 
 cat > src/main.stet <<'END'
-import chess/norms { Assessment, Event, Opponent, Round, RuleBook, Verdict }
+import chess/norms {
+  Assessment, Event, Opponent, ReportError, Round, RuleBook, Tournament, Verdict
+}
 import ./example
 
 const rules_json: Str = embed "rules.json"
 const event_json: Str = embed "event.json"
 const ten_rounds_json: Str = embed "ten-rounds.json"
+const report: Str = embed "report.trf"
 
 // Reads every part of a set that the command's report is made from.
 fn print_set(set: Assessment) {
@@ -40,6 +43,23 @@ fn print_verdict(verdict: Verdict) {
   }
 }
 
+fn print_tournament(source: Str) {
+  gm = RuleBook.parse(rules_json).rules_for("GM") else panic("the sample has a GM norm")
+  tournament = Tournament.parse(source) catch ReportError { line, reason } {
+    Console.print("line {line else 0} is refused: {reason}")
+    return
+  }
+
+  for finding in norms.find_norms([gm], tournament) {
+    card = tournament.scorecard(finding.number) else panic("a listed player has a scorecard")
+    Console.print("{card.event.rounds.size} of {tournament.last_round} rounds are finished")
+    match finding.standing {
+      :made(set) => print_set(set)
+      :awaiting(prospect) => Console.print("a {prospect.needed} against {prospect.opponent.name}")
+    }
+  }
+}
+
 fn main() {
   (is_norm, needed) = example.advise(rules_json, ten_rounds_json)
   Console.print("norm so far: {is_norm}, needs a win: {needed == :win}")
@@ -56,6 +76,11 @@ fn main() {
   weber = Opponent { name: "Weber", rating: 2700, titles: [:gm], federation: "GER" }
   rounds = List.filled_by(9, at => Round { round: at + 1, result: :draw, opponent: weber })
   print_verdict(norms.decide(gm, Event { player: "Ada", federation: "NOR", rounds }))
+
+  Console.print(example.hopefuls(rules_json, report).join("; "))
+  print_tournament(report)
+  print_tournament(report.lines().map(line => line.first_chars(178)).join("\n"))
+  print_tournament(report.replace(" FM Dahl", " NM Dahl"))
 }
 END
 
@@ -72,4 +97,11 @@ rounds [1, 2, 3, 4, 5, 6, 7, 8, 9], performance 2700
 different_senior_title_holders: 1 of 3, 2 short
 foreign_federations: 1 of 2, 1 short
 single_federation: 9 of 6, 3 short
+4 Solberg, Per: GM; 7 Dahl, Ola: IM; 8 Sæther, Åse: WGM; 8 Sæther, Åse: WIM
+9 of 9 rounds are finished
+rounds [1, 2, 3, 4, 5, 6, 7, 8, 9], performance 2619
+round 4 raised from 1400 to 2200
+8 of 9 rounds are finished
+a win against 5 Nielsen, Bo
+line 8 is refused: there's no title NM
 END
