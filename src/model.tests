@@ -152,7 +152,7 @@ fn compare(count: Int, total: Int, share: Share) -> Int {
 
 fn nearest(total: Int, n: Int) -> Int { total / n + Int(2 * (total % n) >= n) }
 
-fn pick<T: Copy>(edit rng: Rng, choices: [T]) -> T { choices[rng.below(choices.size)] }
+pub fn pick<T: Copy>(edit rng: Rng, choices: [T]) -> T { choices[rng.below(choices.size)] }
 
 // The limits are low enough that a short event often has a norm, and often needs omissions for it.
 pub fn random_rules(edit rng: Rng) -> Rules {

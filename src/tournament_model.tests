@@ -1,0 +1,188 @@
+// Makes up tournaments, writes their reports, and works out their lists by trying every subset. It
+// never reads a report, and calls none of the library's logic.
+import random { Rng }
+import ./events { Event, Opponent, Round, RoundResult, Title }
+import ./findings
+import ./model { Sheet, pick }
+import ./reports
+import ./rules { Rules }
+import ./tournaments { Tournament }
+import ./trf { ReportError }
+
+// One round of a player's line. The opponent is 0 if there's none.
+data Cell { opponent: Int, symbol: Text }
+
+data Entrant { number: Int, is_woman: Bool, person: Opponent, cells: List<Cell> = [] }
+
+// There are few players and names, so that many meet again or are namesakes.
+fn random_field(edit rng: Rng) -> List<Entrant> {
+  var field = List<Entrant>(), number = 0
+  for _ in 0..2 + rng.below(7) {
+    number += pick(edit rng, [1, 1, 8, 1200])
+    person = model.familiar_opponent(edit rng)
+    field.push(Entrant {
+      number,
+      is_woman: rng.below(2) == 0,
+      person: Opponent { ..person, titles: person.titles.last_items(1) },
+    })
+  }
+
+  rounds = 1 + rng.below(8)
+  for round in 1..=rounds {
+    play_round(edit rng, edit field, may_be_pending: round == rounds)
+  }
+
+  field
+}
+
+fn play_round(edit rng: Rng, edit field: List<Entrant>, may_be_pending: Bool) {
+  var order = List.filled_by(field.size, at => at)
+  rng.shuffle(edit order)
+  for board, seats in order.chunks(2).list() {
+    if seats.size == 1 or (board > 0 and rng.below(8) == 0) {
+      for at in seats {
+        field[at].cells.push(Cell {
+          opponent: 0,
+          symbol: pick(edit rng, ["1", "+", "H", "Z", " "]),
+        })
+      }
+
+      continue
+    }
+
+    played = pick(edit rng, ["10", "10", "10", "==", "==", "=0", "00"])
+    unplayed = pick(edit rng, ["+-", "--", "++", "WL", "DD", "F-", "UZ"])
+    finished = if rng.below(6) == 0 { unplayed } else { played }
+    symbols = if may_be_pending and rng.below(2) == 0 { "  " } else { finished }
+    for side, at in seats {
+      cell = Cell { opponent: field[seats[1 - side]].number, symbol: symbols[side..side + 1] }
+      field[at].cells.push(cell)
+    }
+  }
+}
+
+fn write_line(edit rng: Rng, entrant: Entrant) -> Text {
+  person = entrant.person
+  number = "{entrant.number}".pad_start(4)
+  sex = if entrant.is_woman { "w" } else { "m" }
+  title = person.titles.map(held => held.text).join("").pad_start(3)
+  rating = if person.rating is some(rated) { "{rated}" } else { pick(edit rng, ["    ", "   0"]) }
+  var line =
+    "001 {number} {sex}{title} {person.name.pad_end(33)} {rating} {person.federation}".pad_end(89)
+  for cell in entrant.cells {
+    opponent = if cell.opponent > 0 { "{cell.opponent}" } else { pick(edit rng, ["", "0000"]) }
+    line.add("  {opponent.pad_start(4)} w {cell.symbol}")
+  }
+
+  if rng.below(4) == 0 { line.add("  0000 - H") }
+  line.trim_end()
+}
+
+fn write_report(edit rng: Rng, field: [Entrant]) -> Text {
+  var lines: List<Text> = ["012 Open", ""]
+  for entrant in field { lines.push(write_line(edit rng, entrant)) }
+  rng.shuffle(edit lines)
+  lines.join(pick(edit rng, ["\n", "\r", "\r\n"]))
+}
+
+fn random_book(edit rng: Rng) -> List<Rules> {
+  titles: List<List<Title>> = [[], [], [:gm], [:im, :wgm, :cm]]
+  var book = List<Rules>()
+  for name in ["B", "A"] {
+    var rules = model.rematch_rules(edit rng)
+    rules.norm.name = name
+    rules.norm.women_only = rng.below(4) == 0
+    rules.norm.not_for = pick(edit rng, titles)
+    rules.norm.min_average = 2000
+    rules.norm.min_performance = pick(edit rng, [2200, 2350, 2500])
+    book.push(rules)
+  }
+
+  book
+}
+
+// Returns the longest norm, and the strongest of those, if the pending game has this symbol.
+fn best_norm(rules: Rules, field: [Entrant], entrant: Entrant, pending: Str) -> Sheet? {
+  rounds = List.filled_by(entrant.cells.size, at => {
+    cell = entrant.cells[at]
+    other = field.first_where(each_one => each_one.number == cell.opponent)
+      else return Round { round: at + 1, result: :bye, opponent: none }
+    result: RoundResult = match cell.symbol.replace(" ", pending) {
+      "1" => :win
+      "=" => :draw
+      "0" => :loss
+      else => :bye
+    }
+
+    Round { round: at + 1, result, opponent: Opponent { ..other.person, name: "{other.number}" } }
+  })
+
+  event = Event { player: "", federation: entrant.person.federation, rounds }
+  model.all_norms(rules, event).max_by(sheet => (sheet.rounds.size, sheet.performance()))
+}
+
+// Returns what follows the norm's name on the player's line, if they have one.
+fn expected_answer(rules: Rules, field: [Entrant], entrant: Entrant) -> Text? {
+  if rules.norm.women_only and not entrant.is_woman { return none }
+  if rules.norm.not_for.any(title => entrant.person.titles.has(title)) { return none }
+
+  so_far = best_norm(rules, field, entrant, "-")
+  last = entrant.cells[entrant.cells.size - 1]
+  if last.opponent == 0 or last.symbol != " " {
+    sheet = try so_far
+    games = if sheet.rounds.size == 1 { "game" } else { "games" }
+    return "norm on {sheet.rounds.size} {games}, performance {sheet.performance()}"
+  }
+
+  other = field.first_where(each_one => each_one.number == last.opponent) else panic("they play")
+  warning = if so_far is none { "; the game must be played" } else { "" }
+  needs = [("0", "even a loss is enough"), ("=", "a draw is enough"), ("1", "a win is needed")]
+  (_, words) =
+    try needs.first_where(((symbol, _)) => best_norm(rules, field, entrant, symbol) is not none)
+  "norm, {words} against {other.number} {other.person.name}{warning}"
+}
+
+fn expected_list(book: [Rules], field: [Entrant]) -> Text {
+  var text = "", made = 0, awaiting = 0
+  for entrant in field {
+    for rules in book {
+      answer = expected_answer(rules, field, entrant) else continue
+      person = entrant.person
+      text.add("{entrant.number} {person.name} ({person.federation}): {rules.norm.name} {answer}\n")
+      if answer.starts_with("norm on") { made += 1 } else { awaiting += 1 }
+    }
+  }
+
+  text + "Players: {field.size}. Norms made: {made}. Awaiting the last round: {awaiting}.\n"
+}
+
+test "the list that's printed for a report is the one that trying every subset gives" {
+  var rng = random.new(41), printed = ""
+  for _ in 0..3000 {
+    field = random_field(edit rng)
+    book = random_book(edit rng)
+    tournament = Tournament.parse(write_report(edit rng, field))
+    list = reports.list_report(tournament.players.size, findings.find_norms(book, tournament))
+    expect list == expected_list(book, field)
+    printed.add(list)
+  }
+
+  // Each kind of line came up often enough to have been tried.
+  for words in ["norm on", "a win", "a draw", "a loss", "must be played", "Berg\n"] {
+    expect printed.count(words) >= 20
+  }
+}
+
+test "a report is refused once one line names another opponent in some round" {
+  var rng = random.new(43)
+  for _ in 0..1000 {
+    var field = random_field(edit rng)
+    opponent = pick(edit rng, field.map(entrant => entrant.number) + [0, 9999])
+    edit cells = field[rng.below(field.size)].cells
+    edit cell = cells[rng.below(cells.size)]
+    if cell.opponent == opponent { continue }
+
+    cell.opponent = opponent
+    expect Tournament.parse(write_report(edit rng, field)) fails ReportError { line: some(_), .. }
+  }
+}
