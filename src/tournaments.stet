@@ -1,10 +1,53 @@
 // A whole tournament, from a report whose lines agree about every game.
-import ./events { Event, Opponent, Round }
+import ./events { Event, Game, Opponent, Round, RoundResult, Title }
 import ./trf { Pairing, Player, ReportError, StartNumber }
 
 pub type Tournament {
   pub readonly players: Map<StartNumber, Player>,
   pub readonly last_round: Size,  // The latest in which anyone has an opponent, or 0.
+}
+  claim every number, player in @players { player.number == number }
+
+  // No two lines disagree about a game.
+  claim every _, player in @players {
+    every round in 1..=player.pairings.size { is_confirmed(@players, player, round, @last_round) }
+  }
+
+  claim every _, player in @players { is_unpaired_after(player, @last_round) }
+  claim @last_round == 0 or any _, player in @players { player.pairing(@last_round) != :unpaired }
+
+// Says that the opponent's line, if there's an opponent, tells of the same game in this round.
+spec fn is_confirmed(
+  players: Map<StartNumber, Player>,
+  player: Player,
+  round: Int,
+  last_round: Int,
+) -> Bool {
+  match player.pairing(round) {
+    :unpaired => true
+    :pending(other) => other != player.number
+      and round == last_round
+      and players.get(other) is some(opponent)
+      and opponent.pairing(round) == :pending(player.number)
+    :finished(other, ours) => other != player.number
+      and players.get(other) is some(opponent)
+      and opponent.pairing(round) is :finished(back, theirs)
+      and back == player.number
+      and is_one_game(ours, theirs)
+  }
+}
+
+spec fn is_one_game(ours: RoundResult, theirs: RoundResult) -> Bool {
+  match ours {
+    :win => theirs == :loss
+    :draw => theirs is :draw | :loss
+    :loss => theirs is :win | :draw | :loss
+    :forfeit_win | :forfeit_loss | :bye => theirs is :forfeit_win | :forfeit_loss | :bye
+  }
+}
+
+spec fn is_unpaired_after(player: Player, round: Int) -> Bool {
+  every at, pairing in player.pairings { at < round or pairing == :unpaired }
 }
 
 pub fn Tournament.parse(source: [u8]) -> Tournament fails ReportError {
@@ -16,6 +59,21 @@ pub data Scorecard { event: Event, pending: Opponent? }
 
 // Returns none if nobody has this start number.
 pub fn Tournament.scorecard(self, number: StartNumber) -> Scorecard? {
+  claim (result is not none) == @players.has(number)
+  claim if result is some(card) and @players.get(number) is some(player) {
+    card.event.federation == player.federation
+      and card.event.rounds.size + Int(card.pending is not none) == @last_round
+      and every entry in card.event.rounds { @is_reported(player, entry) }
+  }
+
+  claim if result is some(card) and @players.get(number) is some(player) {
+    if player.pairing(@last_round) is :pending(other) {
+      card.pending is some(opponent) and @is_player(other, opponent)
+    } else {
+      card.pending is none
+    }
+  }
+
   player = try @players.get(number)
   pending: Opponent? = if player.pairing(@last_round) is :pending(other) {
     @opponent(other)
@@ -28,6 +86,40 @@ pub fn Tournament.scorecard(self, number: StartNumber) -> Scorecard? {
   Scorecard {
     event: Event { player: numbered_name(player), federation: player.federation, rounds },
     pending,
+  }
+}
+
+// Says that the round is what the player's line gives.
+spec fn Tournament.is_reported(self, player: Player, entry: Round) -> Bool {
+  match player.pairing(entry.round) {
+    :unpaired => entry.result == :bye and entry.opponent is none
+    :pending(_) => false
+    :finished(other, ending) =>
+      entry.result == ending and entry.opponent is some(opponent) and @is_player(other, opponent)
+  }
+}
+
+// Says that the opponent has the name, rating, title and federation on this start number's line.
+spec fn Tournament.is_player(self, number: StartNumber, opponent: Opponent) -> Bool {
+  @players.get(number) is some(player)
+    and opponent.name == numbered_name(player)
+    and opponent.rating == player.rating
+    and opponent.federation == player.federation
+    and every title: Title { opponent.titles.has(title) == (player.title == title) }
+}
+
+// A game counts for a player only if the opponent's line has it as played too, and two players
+// never share more than a point.
+pub proof fn both_played_each_game(tournament: Tournament, number: StartNumber, game: Game) {
+  claim if tournament.scorecard(number) is some(card) and card.event.has_played(game) {
+    any other, opponent in tournament.players {
+      other != number
+        and tournament.is_player(other, game.opponent)
+        and opponent.pairing(game.round) is :finished(back, theirs)
+        and back == number
+        and theirs.outcome is some(outcome)
+        and outcome.half_points + game.outcome.half_points <= 2
+    }
   }
 }
 
@@ -53,20 +145,34 @@ fn Tournament.opponent(self, number: StartNumber) -> Opponent {
 fn numbered_name(player: Player) -> Text { "{player.number} {player.name}" }
 
 fn Tournament.new(lines: [Player]) -> Tournament {
+  // Nobody is dropped, changed or added.
+  claim if succeeds {
+    result.players.size == lines.size
+      and every player in lines { result.players.get(player.number) == player }
+  }
+
   if lines.is_empty() { fail ReportError { line: none, reason: "it has no players" } }
 
   players = by_start_number(lines)
   last_round = latest_paired_round(lines)
-  for player in lines {
-    for at in 0..player.pairings.size { check_round(players, player, at + 1, last_round) }
-  }
+  for player in lines { check_rounds(players, player, last_round) }
 
   Tournament { players, last_round }
 }
 
 fn by_start_number(lines: [Player]) -> Map<StartNumber, Player> {
+  claim if succeeds {
+    result.size == lines.size
+      and every player in lines { result.get(player.number) == player }
+      and every number, player in result { player.number == number and lines.has(player) }
+  }
+
   var players = Map<StartNumber, Player>()
-  for player in lines {
+  for at, player in lines {
+    invariant players.size == at
+    invariant every done in lines[..at] { players.get(done.number) == done }
+    invariant every number, done in players { done.number == number and lines.has(done) }
+
     if players.has(player.number) {
       fail ReportError { line: player.line, reason: "start number {player.number} is repeated" }
     }
@@ -78,17 +184,29 @@ fn by_start_number(lines: [Player]) -> Map<StartNumber, Player> {
 }
 
 fn latest_paired_round(lines: [Player]) -> Size {
+  claim every player in lines { is_unpaired_after(player, result) }
+  claim result == 0 or any player in lines { player.pairing(result) != :unpaired }
+
   var latest: Size = 0
   for player in lines {
-    for at, pairing in player.pairings {
-      if pairing != :unpaired { latest = max(latest, at + 1) }
+    if player.pairings.find_last_where(pairing => pairing != :unpaired) is some(at) {
+      latest = max(latest, at + 1)
     }
   }
 
   latest
 }
 
+fn check_rounds(players: Map<StartNumber, Player>, player: Player, last_round: Int) {
+  claim succeeds
+    == every round in 1..=player.pairings.size { is_confirmed(players, player, round, last_round) }
+
+  for round in 1..player.pairings.size + 1 { check_round(players, player, round, last_round) }
+}
+
 fn check_round(players: Map<StartNumber, Player>, player: Player, round: Int, last_round: Int) {
+  claim succeeds == is_confirmed(players, player, round, last_round)
+
   pairing = player.pairing(round)
   number = pairing.opponent() else return
   if number == player.number {

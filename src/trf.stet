@@ -95,6 +95,11 @@ fn Line.pairings(self) -> List<Pairing> {
 
 // Returns none if the symbol is neither a result nor blank.
 fn read_pairing(opponent: StartNumber?, symbol: Str) -> Pairing? {
+  // Only these three results, against an opponent, are games that were played.
+  claim (result is some(:finished(_, :win))) == (opponent is not none and symbol == "1")
+  claim (result is some(:finished(_, :draw))) == (opponent is not none and symbol == "=")
+  claim (result is some(:finished(_, :loss))) == (opponent is not none and symbol == "0")
+
   if symbol.is_empty() {
     return if opponent is some(number) { :pending(number) } else { :unpaired }
   }
