@@ -1,11 +1,11 @@
 // Finds every norm in a tournament that's made, or that a pending game can bring.
 import ./assessments { Assessment }
-import ./events { Federation, Opponent, Outcome }
+import ./events { Federation, Game, Opponent, Outcome }
 import ./last_round
-import ./rules { Rules }
+import ./rules { Norm, Rules }
 import ./tournaments { Scorecard, Tournament }
-import ./trf { StartNumber }
-import ./verdicts
+import ./trf { Player, StartNumber }
+import ./verdicts { decide, earns_norm }
 
 pub data Finding {
   number: StartNumber,
@@ -25,11 +25,53 @@ pub data Prospect {
 
 // The list goes by start number, and then in the order of `all_rules`.
 pub fn find_norms(all_rules: [Rules], tournament: Tournament) -> List<Finding> {
+  claim terminates
+
+  // No norm is invented.
+  claim every finding in result {
+    any rules in all_rules { find_norm(rules, tournament, finding.number) == finding }
+  }
+
+  // No player and no norm is overlooked.
+  claim every number, _ in tournament.players {
+    every rules in all_rules {
+      if find_norm(rules, tournament, number) is some(finding) { result.has(finding) }
+    }
+  }
+
   numbers = tournament.players.keys().sorted()
-  numbers.flat_map(number => all_rules.filter_map(rules => find_norm(rules, tournament, number)))
+  var found = List<Finding>()
+  for at, number in numbers {
+    invariant every finding in found {
+      any rules in all_rules { find_norm(rules, tournament, finding.number) == finding }
+    }
+
+    invariant every done in numbers[..at] {
+      every rules in all_rules {
+        if find_norm(rules, tournament, done) is some(finding) { found.has(finding) }
+      }
+    }
+
+    found.append(all_rules.filter_map(rules => find_norm(rules, tournament, number)))
+  }
+
+  found
 }
 
 fn find_norm(rules: Rules, tournament: Tournament, number: StartNumber) -> Finding? {
+  claim (result is not none)
+    == (tournament.players.get(number) is some(player)
+      and is_eligible(rules.norm, player)
+      and tournament.scorecard(number) is some(card)
+      and standing(rules, card) is not none)
+  claim if result is some(finding) and tournament.scorecard(number) is some(card) {
+    finding.number == number
+      and finding.player == card.event.player
+      and finding.federation == card.event.federation
+      and finding.norm == rules.norm.name
+      and finding.standing == standing(rules, card)
+  }
+
   player = try tournament.players.get(number)
   if not rules.norm.is_open_to(player.is_woman, player.title) { return none }
 
@@ -43,12 +85,49 @@ fn find_norm(rules: Rules, tournament: Tournament, number: StartNumber) -> Findi
   }
 }
 
+spec fn is_eligible(norm: Norm, player: Player) -> Bool {
+  (if norm.women_only { player.is_woman }) and every title in norm.not_for { player.title != title }
+}
+
 fn standing(rules: Rules, card: Scorecard) -> Standing? {
+  // With no game pending, there's a standing just when there's a norm, and it's the certified set.
+  claim if card.pending is none {
+    (result is not none) == any games: [Game] { earns_norm(rules, card.event, games) }
+  }
+
+  claim if result is some(:made(set)) {
+    card.pending is none and decide(rules, card.event) == :norm(set)
+  }
+
+  // With one pending, a result brings the norm just when it's as good as the one that's given.
+  claim if card.pending is some(opponent) {
+    every outcome: Outcome {
+      (result is some(:awaiting(prospect)) and outcome.half_points >= prospect.needed.half_points)
+        == any games: [Game] {
+          earns_norm(rules, card.event.followed_by(outcome, opponent), games)
+        }
+    }
+  }
+
+  claim if result is some(:awaiting(prospect)) {
+    card.pending == prospect.opponent
+      and prospect.must_be_played == not any games: [Game] { earns_norm(rules, card.event, games) }
+  }
+
   if card.pending is some(opponent) {
     outlook = last_round.outlook(rules, card.event, opponent)
     needed = try outlook.needed()
     return :awaiting(Prospect { opponent, needed, must_be_played: not outlook.unplayed.is_norm() })
   }
 
-  if verdicts.decide(rules, card.event) is :norm(set) { :made(set) } else { none }
+  if decide(rules, card.event) is :norm(set) { :made(set) } else { none }
+}
+
+// Whatever the rules say, a norm that's listed rests only on games that both lines have as played.
+pub proof fn unplayed_games_never_count(all_rules: [Rules], tournament: Tournament) {
+  claim every finding in find_norms(all_rules, tournament) {
+    if finding.standing is :made(set) {
+      every game in set.games { tournament.both_report_as_played(finding.number, game.round) }
+    }
+  }
 }

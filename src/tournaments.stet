@@ -74,6 +74,12 @@ pub fn Tournament.scorecard(self, number: StartNumber) -> Scorecard? {
     }
   }
 
+  claim if result is some(card) {
+    every game: Game {
+      if card.event.has_played(game) { @both_report_as_played(number, game.round) }
+    }
+  }
+
   player = try @players.get(number)
   pending: Opponent? = if player.pairing(@last_round) is :pending(other) {
     @opponent(other)
@@ -106,6 +112,15 @@ spec fn Tournament.is_player(self, number: StartNumber, opponent: Opponent) -> B
     and opponent.rating == player.rating
     and opponent.federation == player.federation
     and every title: Title { opponent.titles.has(title) == (player.title == title) }
+}
+
+// Says that the player's line and their opponent's both have this round as won, drawn or lost.
+pub spec fn Tournament.both_report_as_played(self, number: StartNumber, round: Int) -> Bool {
+  @players.get(number) is some(player)
+    and player.pairing(round) is :finished(other, :win | :draw | :loss)
+    and @players.get(other) is some(opponent)
+    and opponent.pairing(round) is :finished(back, :win | :draw | :loss)
+    and back == number
 }
 
 // A game counts for a player only if the opponent's line has it as played too, and two players
@@ -143,6 +158,11 @@ fn Tournament.opponent(self, number: StartNumber) -> Opponent {
 
 // An event tells people apart by name, so the number is also what keeps namesakes apart.
 fn numbered_name(player: Player) -> Text { "{player.number} {player.name}" }
+
+pub proof fn namesakes_are_different_people(one: Player, other: Player) {
+  claim if one.number != other.number { numbered_name(one) != numbered_name(other) }
+  claim not numbered_name(one).is_empty()
+}
 
 fn Tournament.new(lines: [Player]) -> Tournament {
   // Nobody is dropped, changed or added.
