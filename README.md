@@ -3,7 +3,7 @@
 Decides whether a tournament performance is a title norm. It drops forfeits and byes, raises one
 rating to the norm's floor, and tries every omission that the rules permit. Then it certifies the
 longest qualifying set of games or explains the shortfall, and it can say what the last round must
-bring against a proposed opponent.
+bring against a proposed opponent. It also finds every norm in a pairing program's report.
 
 ## The command
 
@@ -11,6 +11,7 @@ bring against a proposed opponent.
     tmp/main check examples/rules.json examples/event.json --norm GM
     tmp/main last-round examples/rules.json examples/ten-rounds.json --norm GM \
       --federation GER --rating 2505 --title GM
+    tmp/main tournament examples/rules.json examples/report.trf
 
 `check` lists the rounds, the games that count, and each condition beside its limit. `last-round`
 takes the rounds so far, and ends like this:
@@ -24,15 +25,26 @@ takes the rounds so far, and ends like this:
 If the last opponent was met before, give their `--name` as the event spells it. Without it, they're
 taken to be a new person.
 
+`tournament` lists each eligible player's norms, by start number and then in the rules' order. A
+player whose last game is pending is listed for each norm that some result brings:
+
+    4 Solberg, Per (NOR): GM norm, a win is needed against 5 Nielsen, Bo; the game must be played
+    7 Dahl, Ola (NOR): IM norm on 9 games, performance 2518
+    Players: 10. Norms made: 1. Awaiting the last round: 1.
+
+"The game must be played" means that there's no norm without it. With `--player NUMBER`, it prints
+what `check` does for that player's rounds, or `last-round` if their game is pending, whether or not
+they're eligible.
+
 Without `--norm`, every norm in the rules is judged. The exit code is 0 if one is made, 1 if none
-is, 2 for input that can't be used and 3 if the report couldn't be written. For `last-round`, 0
+is, 2 for input that can't be used and 3 if the output couldn't be written. For `last-round`, 0
 means that some result of the proposed game brings a norm, whatever the "not played" row says.
-Only `--title` may be repeated. Any other option that's given twice is refused, even with the same
-value.
+For a tournament's list, it means that a norm is listed. Only `--title` may be repeated. Any other
+option that's given twice is refused, even with the same value.
 
 ## The files
 
-Both are JSON. An unknown name or a value out of range is refused.
+The event and the rules are JSON. An unknown name or a value out of range is refused.
 
 **The event** ([example](examples/event.json)) lists every round, in order from 1. A `result` is
 `win`, `draw`, `loss`, `forfeit_win`, `forfeit_loss` or `bye`. An opponent has a three-letter
@@ -62,6 +74,7 @@ check it before you rely on it. A share is an exact fraction, such as `"3/5"`.
 | `min_performance`, `min_average` | The lowest performance, and the lowest average rating of the opponents |
 | `rating_floor` | The lowest rating in a set is raised to this. Leave it out for no adjustment |
 | `senior_title_holders` | A second quota like `title_holders`, such as three GMs |
+| `women_only`, `not_for` | Whether it's only for women, and the titles whose holders don't need it. Leave them out if it's for everyone. Only a tournament's list heeds them |
 
 A person counts once toward `min_count` if any game against them in the set lists one of the quota's
 titles. Every other count is of games. Where a set has more games that fill a quota than people who
@@ -69,6 +82,30 @@ do, that quota's row is followed by `different title holders` or `different seni
 and the library returns that check too.
 
 The average and the percentage are rounded to the nearest whole number, and a half goes up.
+
+**The report** ([example](examples/report.trf)) is TRF, in UTF-8 or else Latin-1, with lines that
+end in LF, CR or both. Each line that begins with `001` is a player, and the others are ignored.
+Columns count characters from 1, and only these are read:
+
+| Columns | Meaning |
+|-|-|
+| 5-8 | The start number, from 1. It alone tells people apart, and is shown in front of each name |
+| 10 | `w` for a woman |
+| 11-13 | One title, or blank |
+| 15-47 | The name |
+| 49-52 | The rating. Blank or 0 is unrated |
+| 54-56 | The federation |
+| 92-95 | Round 1's opponent. Blank or 0000 is none, and makes the round a bye |
+| 99 | Its result. Each later round is ten columns on |
+
+The results `1`, `=` and `0` were played, `+` and `-` are forfeits, and `W`, `D`, `L`, `H`, `F`, `U`
+and `Z` count as byes. The last round is the latest in which anyone has an opponent. A blank result
+against an opponent is pending, which only the last round may be.
+
+Two opponents must name each other. Their results must both be played, for one point at most
+together, or both unplayed, or both pending. A report is refused if it breaks these rules, repeats a
+start number, pairs a player with themself or someone missing, has a bad value or has no players.
+The message names a line that's at fault, if one is.
 
 ## The library
 
@@ -95,7 +132,8 @@ The search doesn't try each combination of wins, but its time still grows steepl
 took milliseconds for 13 rounds, and in the slowest events that were tried, 0.2 seconds for 30, 6
 seconds for 50 and 5 minutes for 100. Meeting everyone twice took up to twice as long as meeting
 different people, and longer still with a high `min_count`. A last round is judged four times. No
-length is refused, so limit it yourself if the events come from strangers.
+length is refused, so limit it yourself if the events come from strangers. A report of 2,000 players
+and eleven rounds, with the last one pending, is listed in about a second.
 
 ## What's proved, and what's only tested
 
@@ -123,19 +161,33 @@ one. Against that definition, for any rules and any event, it's **proved** of th
 - Looking a norm up by its name gives that norm's rules.
 - Judging an event or a last round never goes on forever. That says nothing of how long it takes.
 
-**Where the proofs stop.** They begin at the rules and the event as they were read, and end at the
-values that the library returns. They can't show that src/regulations.stet or your rules file says
-what your federation's handbook does, or that two spellings aren't one person. The last-round answer
-is about a game that's played against the proposed opponent, so it promises nothing if that game is
-forfeited: see the "not played" row.
+Of a tournament, from its players' lines as they were read, it's **proved** that:
 
-**Only tested** are reading the two files and the options, the exit codes, and all that's printed,
-including the list of the rounds that were left out. On thousands of random events and rules, with
-and without repeated opponents, whole verdicts, last-round answers and the numbers that `check`
-prints for each set are compared with a model that tries every subset, and on hundreds, so are the
-rows that `last-round` prints. It's also tested on random events that names change no answer if
-nobody is met twice. The rest is tested on examples, including the use of the library from another
-project.
+- A report is accepted only if no start number is repeated, each two opponents' lines agree about
+  their game, and only the last round is pending. That every good report is accepted is only tested.
+- A player's rounds are those on their line, up to the last round. Each opponent has the rating,
+  title and federation on their own line, and two start numbers are never taken for one person.
+- The list has a norm for a player just when they're eligible and those rounds earn it, or, if their
+  game is pending, when some result of it would. It gives the set that's certified above, or the
+  least result that's enough and whether there's a norm without the game.
+- A norm that's listed as made rests only on games that both players' lines have as played. Only
+  `1`, `=` or `0` against an opponent is read as played.
+- Making the list never goes on forever.
+
+**Where the proofs stop.** They begin at the rules, the event and the lines as they were read, and
+end at the values that the library returns. They can't show that src/regulations.stet or your rules
+file says what your federation's handbook does, or that two spellings aren't one person. The
+last-round answer is about a game that's played against the proposed opponent, so it promises
+nothing if that game is forfeited: see the "not played" row.
+
+**Only tested** are reading the files and the options, the exit codes, and all that's printed,
+including the list of the rounds that were left out. So are the order of a tournament's list, that
+nothing is in it twice, and `--player`. On thousands of random events and rules, with and without
+repeated opponents, whole verdicts, last-round answers and the numbers that `check` prints for each
+set are compared with a model that tries every subset, and on hundreds, so are the rows that
+`last-round` prints. It's also tested on random events that names change no answer if nobody is met
+twice. On thousands of random reports, the list that's printed is compared with the same model. The
+rest is tested on examples, including the use of the library from another project.
 
 **Checked at run time** are the ranges and the order of what's in the files, and a few indexes, sums
 and preconditions, where a slip would stop the program. The proofs are about calls that return, and
