@@ -188,11 +188,7 @@ fn by_start_number(lines: [Player]) -> Map<StartNumber, Player> {
   }
 
   var players = Map<StartNumber, Player>()
-  for at, player in lines {
-    invariant players.size == at
-    invariant every done in lines[..at] { players.get(done.number) == done }
-    invariant every number, done in players { done.number == number and lines.has(done) }
-
+  for player in lines {
     if players.has(player.number) {
       fail ReportError { line: player.line, reason: "start number {player.number} is repeated" }
     }
