@@ -133,7 +133,8 @@ took milliseconds for 13 rounds, and in the slowest events that were tried, 0.2 
 seconds for 50 and 5 minutes for 100. Meeting everyone twice took up to twice as long as meeting
 different people, and longer still with a high `min_count`. A last round is judged four times. No
 length is refused, so limit it yourself if the events come from strangers. A report of 2,000 players
-and eleven rounds, with the last one pending, is listed in about a second.
+and eleven rounds, with the last one pending, is listed in about a second. With 30 rounds, it took
+over two minutes.
 
 ## What's proved, and what's only tested
 
