@@ -1,27 +1,30 @@
 # Notes
 
 ## Open questions
-1. **Is a letter other than `w` or `m` in a report's column 10 a bad value?** The ticket gives only
-   `w`, so anything else is accepted and isn't a woman. A program that writes `W` or `f` would get no
-   women's norms listed, with no warning.
-2. **Should one player with no federation refuse the whole report?** It does, as a bad value, since
-   any guess could make or spoil an opponent's norm.
+1. **May `--through` leave out a game that the rules don't allow to be left out?** The ticket judges
+   everyone on rounds 1 to ROUND. But if the rules forbid leaving out later rounds, that would
+   certify a norm without a later loss, against SPEC.md and rule 3. So that rule is kept: ROUND is
+   refused if a norm in the list, or the verdict for `--player`, would leave out such a game. Rules
+   with `later_rounds`, like the example, are never affected. If the question is only how things
+   stood at the time, rule 3 needs an exception.
 
 ## Rules that must always hold
 1. A norm is certified only if every condition holds on one and the same set of games.
 2. A forfeit or a bye never counts: not as a game, a point or an opponent.
-3. No game is left out unless the supplied rules allow it.
+3. No game is left out unless the supplied rules allow it, even with `--through`.
 4. Scores are exact half points, and no figure is rounded except as the rules say.
 5. Nobody is refused a norm that some permitted set of their games earns, also when opponents
-   repeat.
+   repeat. With `--through`, that's a set of their games up to that round.
 6. The result that a player is told they need in the last round really brings the norm. So does
    any better result, and no lesser one does.
 7. Every count, limit, shortfall and raised rating that's shown for a set is that set's own.
 8. No norm is certified on a set that has fewer different title holders than a quota's `min_count`.
 9. A tournament's list gives each eligible player just what `check` or `last-round` gives on their
-   own rounds. No norm is missed and none is invented.
+   own rounds, up to any `--through`. No norm is missed and none is invented.
 10. No answer comes from a report in which two players' lines disagree about a game.
 11. However a report writes an unplayed game, it never counts.
+12. No game after the round that `--through` names counts toward a norm, or is awaited.
+13. Through the report's last round, the answer is the same as without `--through`.
 
 ## Other rules
 - The rules can permit two kinds of omission, alone or combined: any games that the player won, and
@@ -56,5 +59,9 @@
 - A report may begin with a byte order mark. CR LF is one line end, and any other CR or LF is one too.
 - A report's numbers are digits alone, with or without leading zeros, so an opponent of `0` is none.
   Its titles, federations and results are in capitals, and a name may be blank.
-- A bad value refuses a report even in a round that's dropped.
+- In a report's column 10, `w` or `f` is a woman, and `m` or a blank isn't, and the capitals mean
+  the same. Anything else is a bad value, and so is a blank federation.
+- A bad value or a disagreement refuses a report even in a round that's dropped, or that's after
+  `--through`.
+- `--through` counts rounds as the report numbers them, even one in which nobody has an opponent.
 - A game that a report writes as a bye against an opponent is shown as a bye, with that opponent.
