@@ -90,7 +90,7 @@ Columns count characters from 1, and only these are read:
 | Columns | Meaning |
 |-|-|
 | 5-8 | The start number, from 1. It alone tells people apart, and is shown in front of each name |
-| 10 | `w` for a woman |
+| 10 | `w` or `f` for a woman, and otherwise `m` or blank. The capitals mean the same |
 | 11-13 | One title, or blank |
 | 15-47 | The name |
 | 49-52 | The rating. Blank or 0 is unrated |

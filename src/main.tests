@@ -443,6 +443,17 @@ test "the list heeds who each norm is for, if the rules say" with scenarios {
   })
 }
 
+test "column 10 says who is a woman, and an unknown letter refuses the report" with scenarios {
+  (letter, expected) = each(
+    (each("W", "f", "F"), listing(made_norms, 4, 0)),
+    (each("M", " "), listing(made_norms[..2], 2, 0)),
+    ("x", refusal("can't read the report: line 9: the sex can't be x")),
+  )
+  with_tool(() => {
+    expect run_tournament(overwrite(fjord_masters, 9, 10, letter)) == expected
+  })
+}
+
 test "a report that's refused gives no answer, and names a line that's at fault" with scenarios {
   disagreement = "line 5: in round 4, the result doesn't agree with player 10's"
   (report, message) = each(

@@ -64,7 +64,12 @@ fn play_round(edit rng: Rng, edit field: List<Entrant>, may_be_pending: Bool) {
 fn write_line(edit rng: Rng, entrant: Entrant) -> Text {
   person = entrant.person
   number = "{entrant.number}".pad_start(4)
-  sex = if entrant.is_woman { "w" } else { "m" }
+  sex = if entrant.is_woman {
+    pick(edit rng, ["w", "W", "f", "F"])
+  } else {
+    pick(edit rng, ["m", "M", " "])
+  }
+
   title = person.titles.map(held => held.text).join("").pad_start(3)
   rating = if person.rating is some(rated) { "{rated}" } else { pick(edit rng, ["    ", "   0"]) }
   var line =

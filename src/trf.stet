@@ -64,12 +64,21 @@ fn Line.player(self) -> Player {
   Player {
     line: @number,
     number,
-    is_woman: @columns(10, 10) == "w",
+    is_woman: @is_woman(),
     title: @title(),
     name: @columns(15, 47),
     rating: Rating.of(@number_in(49, 52, "the rating")),  // Only 0 is out of range.
     federation,
     pairings: @pairings(),
+  }
+}
+
+fn Line.is_woman(self) -> Bool {
+  text = @columns(10, 10)
+  match text.lower_ascii() {
+    "w" | "f" => true
+    "m" | "" => false
+    else => fail @refusal("the sex can't be {text}")
   }
 }
 

@@ -61,7 +61,10 @@ test "a rating that's blank or 0 is none" {
   expect edited(49, each("    ", "   0", "0   ", "0000")).rating is none
 }
 
-test "only w is a woman" { expect not edited(10, each("m", " ", "f", "W")).is_woman }
+test "w or f is a woman, and m or a blank isn't" {
+  expect edited(10, each("w", "W", "f", "F")).is_woman
+  expect not edited(10, each("m", "M", " ")).is_woman
+}
 
 test "each result is read as itself, and as nothing if there's no opponent" {
   (symbol, pairing) = each(
@@ -90,6 +93,9 @@ test "a bad value is refused, with its line" {
   (column, text, reason) = each(
     (5, each("    ", "0000"), "the start number must be 1 or more"),
     (5, "  +8", "the start number can't be +8"),
+    (10, "x", "the sex can't be x"),
+    (10, "0", "the sex can't be 0"),
+    (10, "Ж", "the sex can't be Ж"),
     (11, " NM", "there's no title NM"),
     (11, " gm", "there's no title gm"),
     (49, "22 0", "the rating can't be 22 0"),
