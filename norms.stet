@@ -27,6 +27,7 @@ pub type Title = events.Title
 // A whole tournament, from a pairing program's report.
 pub type Tournament = tournaments.Tournament
 pub type Scorecard = tournaments.Scorecard
+pub type RoundError = tournaments.RoundError
 pub type Player = trf.Player
 pub type Pairing = trf.Pairing
 pub type StartNumber = trf.StartNumber

@@ -12,6 +12,14 @@ pub fn open_rules_json() -> Text {
     .join("\n")
 }
 
+// The example rules with `min_games` 8, and with the kinds of omission that are given.
+pub fn eight_game_rules_json(wins: Bool = true, later_rounds: Bool = true) -> Text {
+  rules_json.utf8_lossy()
+    .replace(`"min_games": 9`, `"min_games": 8`)
+    .replace(`"wins": true`, `"wins": ` + "{wins}")
+    .replace(`"later_rounds": true`, `"later_rounds": ` + "{later_rounds}")
+}
+
 pub fn sample_rules(name: Str) -> Rules {
   RuleBook.parse(rules_json).rules_for(name) else panic("the sample has this norm")
 }

@@ -1,5 +1,6 @@
 // A whole tournament, from a report whose lines agree about every game.
 import ./events { Event, Game, Opponent, Round, RoundResult, Title }
+import ./rules { Omissions, Rules }
 import ./trf { Pairing, Player, ReportError, StartNumber }
 
 pub type Tournament {
@@ -93,6 +94,57 @@ pub fn Tournament.scorecard(self, number: StartNumber) -> Scorecard? {
     event: Event { player: numbered_name(player), federation: player.federation, rounds },
     pending,
   }
+}
+
+// Why a tournament can't be judged through some round.
+pub type RoundError =
+  | no_such_round(last_round: Int)
+  | would_leave_out(number: StartNumber, round: Int)  // A later game, which the rules don't allow.
+
+pub RoundError is Shown {
+  fn text(self) -> Text {
+    match self {
+      :no_such_round(0) => "the report has no rounds"
+      :no_such_round(last_round) => "the report has rounds 1 to {last_round}"
+      :would_leave_out(number, round) =>
+        "the rules don't allow player {number}'s game in round {round} to be left out"
+    }
+  }
+}
+
+// Gives the player's rounds from 1 to `round`, if each of the rules allows leaving out their later
+// games. Returns none if nobody has this start number.
+pub fn Tournament.scorecard_through(
+  self,
+  all_rules: [Rules],
+  number: StartNumber,
+  round: Int,
+) -> Scorecard? fails RoundError {
+  @check_has_round(round)
+  card = try @scorecard(number)
+  for rules in all_rules {
+    if card.first_unomittable_game(rules.general.omissions, after: round) is some(game) {
+      fail :would_leave_out(number, game.round)
+    }
+  }
+
+  card.through(round)
+}
+
+internal fn Tournament.check_has_round(self, round: Int) fails RoundError {
+  if not 1 <= round <= @last_round { fail :no_such_round(@last_round) }
+}
+
+// Drops the later rounds, and a game that's pending in one, whatever the rules say.
+internal fn Scorecard.through(take self, round: Size) -> Scorecard {
+  if round > @event.rounds.size { return self }
+  Scorecard { event: Event { ..@event, rounds: @event.rounds[..round] }, pending: none }
+}
+
+fn Scorecard.first_unomittable_game(self, omissions: Omissions, after: Int) -> Game? {
+  if omissions.later_rounds { return none }
+  @event.played_games()
+    .first_where(game => game.round > after and not omissions.may_omit_singly(game))
 }
 
 // Says that the round is what the player's line gives.

@@ -1,4 +1,5 @@
 import ./events { RoundResult }
+import ./rules { RuleBook }
 import ./samples { before_last_round, fjord_masters, overwrite, solberg, with_results }
 
 // Returns the message with which the report is refused.
@@ -100,4 +101,60 @@ test "namesakes are different people, and someone with no name who is met again 
   rematch = overwrite(overwrite(nameless, 2, 182, "   4 w ="), 5, 182, "   1 b =")
   again = card(rematch, 4).event.played_games()
   expect again[6].opponent.is_same_person(again[9].opponent)
+}
+
+fn card_through(
+  report: Str,
+  number: StartNumber,
+  round: Int,
+  book: [u8] = samples.rules_json,
+) -> Scorecard? {
+  Tournament.parse(report).scorecard_through(RuleBook.parse(book).all_rules(), number, round)
+}
+
+test "a scorecard through a round has no later game, whether it's finished or pending" {
+  (report, round) = (each("{fjord_masters}", before_last_round()), each(1..9))
+  expect card_through(report, 4, round) == Scorecard { event: solberg(Size(round)), pending: none }
+  expect card_through(report, 11, round) is none
+}
+
+test "a scorecard through the last round is the whole one, whatever the rules allow" {
+  report = each("{fjord_masters}", before_last_round())
+  strict = samples.eight_game_rules_json(wins: false, later_rounds: false)
+  expect card_through(report, 4, 9, strict) == card(report, 4)
+}
+
+test "a round in which nobody has an opponent still takes up its number" {
+  var report = "{fjord_masters}"
+  for line in 2..=11 { report = overwrite(report, line, 122, "0000") }
+  bye = Round { round: 4, result: :bye, opponent: none }
+  expect card_through(report, 4, 4)?.event.rounds == solberg(3).rounds + [bye]
+}
+
+test "a round that the report doesn't have is refused" {
+  round = each(Int.min_value(), -1, 0, 10, Int.max_value())
+  report = overwrite(fjord_masters, 5, 182, "0000 - H")
+  expect card_through(report, 4, round) fails :no_such_round(9)
+  expect card_through(fjord_masters.lines()[1].first_chars(90), 1, each(0, 1)) fails :no_such_round(
+    0
+  )
+}
+
+test "a later game is left out only if the rules allow it" {
+  // Solberg lost in round 7, and won in rounds 8 and 9.
+  only_wins = samples.eight_game_rules_json(later_rounds: false)
+  expect card_through(fjord_masters, 4, 7, only_wins)?.event == solberg(7)
+  expect card_through(fjord_masters, 4, 6, only_wins) fails :would_leave_out(4, 7)
+
+  only_later_rounds = samples.eight_game_rules_json(wins: false)
+  expect card_through(fjord_masters, 4, 6, only_later_rounds)?.event == solberg(6)
+
+  neither = samples.eight_game_rules_json(wins: false, later_rounds: false)
+  expect card_through(fjord_masters, 4, 8, neither) fails :would_leave_out(4, 9)
+}
+
+test "a later round that wasn't played needs no permission to be dropped" {
+  report = with_results(fjord_masters, 9, each([(5, " "), (6, " ")], [(5, "-"), (6, "+")]))
+  strict = samples.eight_game_rules_json(wins: false, later_rounds: false)
+  expect card_through(report, 4, 8, strict) == Scorecard { event: solberg(8), pending: none }
 }
