@@ -86,3 +86,12 @@ pub fn find_norms(all_rules: [Rules], tournament: Tournament) -> List<Finding> {
 
   findings.find_norms(all_rules, tournament)
 }
+
+// Gives that list with each player judged on their rounds from 1 to `round`. It fails if there's no
+// such round, or if a norm in the list would leave out a later game against its rules.
+pub fn find_norms_through(all_rules: [Rules], tournament: Tournament, round: Int) -> List<Finding>
+    fails RoundError {
+  claim terminates
+
+  findings.find_norms_through(all_rules, tournament, round)
+}

@@ -3,7 +3,7 @@ import ./assessments { Assessment }
 import ./events { Federation, Game, Opponent, Outcome }
 import ./last_round
 import ./rules { Norm, Rules }
-import ./tournaments { Scorecard, Tournament }
+import ./tournaments { RoundError, Scorecard, Tournament }
 import ./trf { Player, StartNumber }
 import ./verdicts { decide, earns_norm }
 
@@ -27,15 +27,39 @@ pub data Prospect {
 pub fn find_norms(all_rules: [Rules], tournament: Tournament) -> List<Finding> {
   claim terminates
 
+  list_norms(all_rules, tournament, tournament.last_round)
+}
+
+// Judges each player on their rounds from 1 to `round`. It fails if a norm that it would list
+// leaves out a later game, and that norm's rules don't allow it.
+pub fn find_norms_through(all_rules: [Rules], tournament: Tournament, round: Int) -> List<Finding>
+    fails RoundError {
+  claim terminates
+
+  tournament.check_has_round(round)
+  found = list_norms(all_rules, tournament, Size(round))
+  for finding in found {
+    its_rules = all_rules.filter(rules => rules.norm.name == finding.norm)
+    _ = tournament.scorecard_through(its_rules, finding.number, round)
+  }
+
+  found
+}
+
+fn list_norms(all_rules: [Rules], tournament: Tournament, round: Size) -> List<Finding> {
+  claim terminates
+
   // No norm is invented.
   claim every finding in result {
-    any rules in all_rules { find_norm(rules, tournament, finding.number) == finding }
+    any rules in all_rules {
+      find_norm(rules, tournament, finding.number, round) == finding
+    }
   }
 
   // No player and no norm is overlooked.
   claim every number, _ in tournament.players {
     every rules in all_rules {
-      if find_norm(rules, tournament, number) is some(finding) { result.has(finding) }
+      if find_norm(rules, tournament, number, round) is some(finding) { result.has(finding) }
     }
   }
 
@@ -43,39 +67,41 @@ pub fn find_norms(all_rules: [Rules], tournament: Tournament) -> List<Finding> {
   var found = List<Finding>()
   for at, number in numbers {
     invariant every finding in found {
-      any rules in all_rules { find_norm(rules, tournament, finding.number) == finding }
+      any rules in all_rules {
+        find_norm(rules, tournament, finding.number, round) == finding
+      }
     }
 
     invariant every done in numbers[..at] {
       every rules in all_rules {
-        if find_norm(rules, tournament, done) is some(finding) { found.has(finding) }
+        if find_norm(rules, tournament, done, round) is some(finding) { found.has(finding) }
       }
     }
 
-    found.append(all_rules.filter_map(rules => find_norm(rules, tournament, number)))
+    found.append(all_rules.filter_map(rules => find_norm(rules, tournament, number, round)))
   }
 
   found
 }
 
-fn find_norm(rules: Rules, tournament: Tournament, number: StartNumber) -> Finding? {
+fn find_norm(rules: Rules, tournament: Tournament, number: StartNumber, round: Size) -> Finding? {
   claim (result is not none)
     == (tournament.players.get(number) is some(player)
       and is_eligible(rules.norm, player)
       and tournament.scorecard(number) is some(card)
-      and standing(rules, card) is not none)
+      and standing(rules, card.through(round)) is not none)
   claim if result is some(finding) and tournament.scorecard(number) is some(card) {
     finding.number == number
       and finding.player == card.event.player
       and finding.federation == card.event.federation
       and finding.norm == rules.norm.name
-      and finding.standing == standing(rules, card)
+      and finding.standing == standing(rules, card.through(round))
   }
 
   player = try tournament.players.get(number)
   if not rules.norm.is_open_to(player.is_woman, player.title) { return none }
 
-  card = try tournament.scorecard(number)
+  card = (try tournament.scorecard(number)).through(round)
   Finding {
     number,
     player: card.event.player,

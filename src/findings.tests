@@ -1,5 +1,7 @@
 import ./rules { RuleBook }
-import ./samples { before_last_round, fjord_masters, overwrite, rules_json, with_results }
+import ./samples {
+  before_last_round, eight_game_rules_json, fjord_masters, overwrite, rules_json, with_results,
+}
 
 fn brief(finding: Finding) -> Text {
   details = match finding.standing {
@@ -51,4 +53,49 @@ test "a norm that every result of the pending game would spoil isn't listed" {
 
   rematch = overwrite(overwrite(fjord_masters, 5, 182, "  10 b"), 11, 182, "   4 w")
   expect listed(rematch, strict) == ["7 IM 2518", "8 WGM 2440", "8 WIM 2423"]
+}
+
+fn listed_through(report: Str, round: Int, book: [u8]) -> List<Text> {
+  find_norms_through(RuleBook.parse(book).all_rules(), Tournament.parse(report), round)
+    .map(found => brief(found))
+}
+
+test "through a round, no later game counts or is awaited" {
+  report = each("{fjord_masters}", before_last_round())
+  expect listed_through(report, 8, eight_game_rules_json())
+    == ["7 IM 2514", "8 WGM 2416", "8 WIM 2397"]
+  expect listed_through(report, each(1..9), rules_json).is_empty()
+}
+
+test "through the last round, the list is the whole one, whatever the rules allow" {
+  report = each("{fjord_masters}", before_last_round())
+  book = eight_game_rules_json(each(true, false), each(true, false))
+  expect listed_through(report, 9, book) == listed(report, book)
+}
+
+test "there's no list through a round that the report doesn't have" {
+  expect listed_through(fjord_masters, each(-1, 0, 10), rules_json) fails :no_such_round(9)
+}
+
+test "a round is refused only if a listed norm leaves out a game against the rules" {
+  only_wins = eight_game_rules_json(later_rounds: false)
+  expect listed_through(fjord_masters, 8, only_wins) fails :would_leave_out(7, 9)
+  expect listed_through(fjord_masters, 7, only_wins).is_empty()
+
+  // Dahl and Sæther win in round 9, or haven't played it. Their opponents' losses don't matter.
+  won = with_results(fjord_masters, 9, [(8, "1"), (3, "0"), (9, "1"), (2, "0")])
+  expect listed_through(each(won, before_last_round()), 8, only_wins)
+    == ["7 IM 2514", "8 WGM 2416", "8 WIM 2397"]
+}
+
+test "each norm's own rules say what it may leave out" {
+  var all_rules = RuleBook.parse(eight_game_rules_json()).all_rules()
+  all_rules[0].general.omissions.later_rounds = false  // Nobody has this norm, GM.
+  expect find_norms_through(all_rules, Tournament.parse(fjord_masters), 8).size == 3
+
+  all_rules[3].general.omissions.later_rounds = false
+  expect find_norms_through(all_rules, Tournament.parse(fjord_masters), 8) fails :would_leave_out(
+    8,
+    9,
+  )
 }

@@ -13,7 +13,7 @@ sed -n '/^```stet$/,/^```$/p' "$library/README.md" | grep -v '^```' > src/exampl
 
 cat > src/main.stet <<'END'
 import chess/norms {
-  Assessment, Event, Opponent, ReportError, Round, RuleBook, Tournament, Verdict
+  Assessment, Event, Opponent, ReportError, Round, RoundError, RuleBook, Tournament, Verdict
 }
 import ./example
 
@@ -60,6 +60,18 @@ fn print_tournament(source: Str) {
   }
 }
 
+fn print_through(round: Int) {
+  all_rules = RuleBook.parse(rules_json.replace(`"min_games": 9`, `"min_games": 8`)).all_rules()
+  tournament = Tournament.parse(report)
+  found = norms.find_norms_through(all_rules, tournament, round) catch RoundError(e) {
+    Console.print("round {round} is refused: {e}")
+    return
+  }
+
+  card = tournament.scorecard_through(all_rules, found[0].number, round) else panic("they're listed")
+  Console.print("{found.size} norms, and {card.event.player} has {card.event.rounds.size} rounds")
+}
+
 fn main() {
   (is_norm, needed) = example.advise(rules_json, ten_rounds_json)
   Console.print("norm so far: {is_norm}, needs a win: {needed == :win}")
@@ -81,6 +93,8 @@ fn main() {
   print_tournament(report)
   print_tournament(report.lines().map(line => line.first_chars(178)).join("\n"))
   print_tournament(report.replace(" FM Dahl", " NM Dahl"))
+  print_through(8)
+  print_through(10)
 }
 END
 
@@ -104,4 +118,6 @@ round 4 raised from 1400 to 2200
 8 of 9 rounds are finished
 a win against 5 Nielsen, Bo
 line 8 is refused: there's no title NM
+3 norms, and 7 Dahl, Ola has 8 rounds
+round 10 is refused: the report has rounds 1 to 9
 END
