@@ -7,7 +7,7 @@ import ./findings
 import ./last_round
 import ./reports
 import ./rules { RuleBook, Rules }
-import ./tournaments { Tournament }
+import ./tournaments { RoundError, Tournament }
 import ./trf { StartNumber }
 import ./verdicts
 
@@ -35,6 +35,7 @@ data Listing {
   report: cli.File,      // the tournament's report, as TRF
   norm: Text?,           // judge only this norm
   player: StartNumber?,  // give the whole verdict for this start number, in place of the list
+  through: Int?,         // judge each player on their rounds from 1 to this one
 }
 
 Command is cli.Cli
@@ -46,7 +47,11 @@ Proposal is cli.Cli {
 Inputs is cli.Cli { rules as "RULES", event as "EVENT", norm as "--norm NAME" }
 
 Listing is cli.Cli {
-  rules as "RULES", report as "REPORT", norm as "--norm NAME", player as "--player NUMBER"
+  rules as "RULES",
+  report as "REPORT",
+  norm as "--norm NAME",
+  player as "--player NUMBER",
+  through as "--through ROUND"
 }
 
 data BadInput { message: Text }
@@ -102,19 +107,38 @@ fn preview(all_rules: [Rules], event: Event, opponent: Opponent) -> Answer {
   answer
 }
 
-fn list(all_rules: [Rules], tournament: Tournament) -> Answer {
-  found = findings.find_norms(all_rules, tournament)
+fn list(all_rules: [Rules], tournament: Tournament, through: Int?) -> Answer {
+  found = if through is some(round) {
+    findings.find_norms_through(all_rules, tournament, round) catch e { fail bad_round(round, e) }
+  } else {
+    findings.find_norms(all_rules, tournament)
+  }
+
   Answer {
     text: reports.list_report(tournament.players.size, found),
     has_norm: not found.is_empty(),
   }
 }
 
-fn judge_player(all_rules: [Rules], tournament: Tournament, number: StartNumber) -> Answer {
-  card = tournament.scorecard(number)
-    else fail BadInput { message: "the report has no player {number}" }
+fn judge_player(
+  all_rules: [Rules],
+  tournament: Tournament,
+  number: StartNumber,
+  through: Int?,
+) -> Answer {
+  found = if through is some(round) {
+    tournament.scorecard_through(all_rules, number, round) catch e { fail bad_round(round, e) }
+  } else {
+    tournament.scorecard(number)
+  }
+
+  card = found else fail BadInput { message: "the report has no player {number}" }
   opponent = card.pending else return check(all_rules, card.event)
   preview(all_rules, card.event, opponent)
+}
+
+fn bad_round(round: Int, error: RoundError) -> BadInput {
+  BadInput { message: "can't judge through round {round}: {error}" }
 }
 
 fn run(command: Command) -> Answer {
@@ -125,8 +149,8 @@ fn run(command: Command) -> Answer {
     :tournament(listing) => {
       all_rules = read_rules(listing.rules, listing.norm)
       tournament = read_tournament(listing.report)
-      number = listing.player else return list(all_rules, tournament)
-      judge_player(all_rules, tournament, number)
+      number = listing.player else return list(all_rules, tournament, listing.through)
+      judge_player(all_rules, tournament, number, listing.through)
     }
   }
 }

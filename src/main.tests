@@ -1,7 +1,10 @@
 // These tests run the real main on a simulated machine.
 import json
 import server/scenarios { CommandResult, run_command, write_file }
-import ./samples { before_last_round, double_round_robin, fjord_masters, overwrite, with_results }
+import ./samples {
+  before_last_round, double_round_robin, eight_game_rules_json, fjord_masters, overwrite,
+  with_results,
+}
 
 const rules_file: Str = embed "../examples/rules.json"
 const event_file: Str = embed "../examples/event.json"
@@ -185,6 +188,7 @@ test "an option that's given twice is refused, even with the same value" with sc
     ("--federation", "last-round rules ten-rounds --federation GER --federation GER"),
     ("--norm", "tournament rules report --norm GM --norm GM"),
     ("--player", "tournament rules report --player 4 --player 4"),
+    ("--through", "tournament rules report --through 8 --through 8"),
     ("--name", "last-round rules ten-rounds --federation GER --name Weber --name Weber"),
   )
   with_tool(() => {
@@ -549,5 +553,106 @@ test "--player refuses a start number that nobody has" with scenarios {
 
     result = run_tournament(fjord_masters, "--player {each("0", "-1", "10000", "Dahl")}")
     expect result.exit_code == 2 and result.stdout == ""
+  })
+}
+
+const eight_round_norms: [Str] = [
+  "7 Dahl, Ola (NOR): IM norm on 8 games, performance 2514",
+  "8 Sæther, Åse (NOR): WGM norm on 8 games, performance 2416",
+  "8 Sæther, Åse (NOR): WIM norm on 8 games, performance 2397",
+]
+
+test "--through lists the norms up to that round, and awaits no later game" with scenarios {
+  report = each("{fjord_masters}", before_last_round())
+  with_tool(() => {
+    write_file("rules", eight_game_rules_json())
+    expect run_tournament(report, "--through 8") == listing(eight_round_norms, 3, 0)
+    expect run_tournament(report, "--through 8 --norm IM") == listing(eight_round_norms[..1], 1, 0)
+  })
+}
+
+test "--through the last round changes nothing, even if games are pending" with scenarios {
+  with_tool(() => {
+    expect run_tournament(fjord_masters, "--through 9") == listing(made_norms, 4, 0)
+    expect run_tournament(before_last_round(), "--through 9") == listing(awaited_norms, 0, 5)
+
+    report = each("{fjord_masters}", before_last_round())
+    expect run_tournament(report, "--through 9 --player 4") == run_tournament(report, "--player 4")
+  })
+}
+
+test "--through exits with 1 if there's no norm by then, and still counts everyone" with scenarios {
+  with_tool(() => {
+    expect run_tournament(fjord_masters, "--through {each(8, 1)}")
+      == CommandResult { ..listing([], 0, 0), exit_code: 1 }
+  })
+}
+
+test "--through with --player judges and lists only those rounds" with scenarios {
+  with_tool(() => {
+    write_file("rules", eight_game_rules_json())
+    dahl = unpadded(run_tournament(before_last_round(), "--through 8 --player 7 --norm IM"))
+    expect dahl.exit_code == 0
+    expect dahl.stdout.lines()[1..11].map(line => line.cut(' ').0)
+      == ["1", "2", "3", "4", "5", "6", "7", "8", "", "IM"]
+    expect has_rows(dahl, [
+      "Certified: rounds 1, 2, 3, 4, 5, 6, 7, 8",
+      "rating raised: round 7, from 1400 to 2050",
+      "score 5.5 at least 3",
+      "average rating 2373 at least 2230",
+      "performance 2514 at least 2450",
+    ])
+
+    write_file("rounds", json.encode(samples.solberg(8)))
+    solberg = run_tournament(before_last_round(), "--through 8 --player 4 --norm GM")
+    expect solberg == run_command("check rules rounds --norm GM")
+    expect solberg.exit_code == 1
+    expect has_rows(unpadded(solberg), ["performance 2587 at least 2600 13 short"])
+  })
+}
+
+test "a forfeit takes up one of the rounds that --through counts" with scenarios {
+  report = with_results(fjord_masters, 8, [(8, "+"), (10, "-")])
+  with_tool(() => {
+    write_file("rules", eight_game_rules_json())
+    expect run_tournament(report, "--through 8") == listing(eight_round_norms[1..], 2, 0)
+  })
+}
+
+test "--through refuses what isn't one of the report's rounds" with scenarios {
+  player = each("", "--player 4")
+  with_tool(() => {
+    for round in [0, 10, -1] {
+      expect run_tournament(fjord_masters, "--through {round} {player}")
+        == refusal("can't judge through round {round}: the report has rounds 1 to 9")
+    }
+
+    for round in ["x", "8.5", "99999999999999999999", "8 --through 8"] {
+      result = run_tournament(fjord_masters, "--through {round} {player}")
+      expect result.exit_code == 2 and result.stdout == "" and result.stderr.contains("--through")
+    }
+
+    expect run_tournament(fjord_masters.lines()[1].first_chars(90), "--through 1")
+      == refusal("can't judge through round 1: the report has no rounds")
+  })
+}
+
+test "--through certifies nothing that leaves out a game against the rules" with scenarios {
+  reason = "the rules don't allow player 7's game in round 9 to be left out"
+  with_tool(() => {
+    write_file("rules", eight_game_rules_json(later_rounds: false))
+    expect run_tournament(fjord_masters, "--through 8 {each("", "--player 7")}")
+      == refusal("can't judge through round 8: {reason}")
+    expect run_tournament(before_last_round(), "--through 8") == listing(eight_round_norms, 3, 0)
+  })
+}
+
+test "--through hides neither a fault in a later round nor a missing player" with scenarios {
+  with_tool(() => {
+    expect run_tournament(with_results(fjord_masters, 9, [(6, "1")]), "--through 8") == refusal(
+      "can't read the report: line 5: in round 9, the result doesn't agree with player 5's"
+    )
+    expect run_tournament(fjord_masters, "--through 8 --player 11")
+      == refusal("the report has no player 11")
   })
 }
