@@ -106,8 +106,8 @@ fn random_book(edit rng: Rng) -> List<Rules> {
   book
 }
 
-// Returns the longest norm, and the strongest of those, if the pending game has this symbol.
-fn best_norm(rules: Rules, field: [Entrant], entrant: Entrant, pending: Str) -> Sheet? {
+// Returns the player's rounds, if the pending game has this symbol.
+fn event_of(field: [Entrant], entrant: Entrant, pending: Str) -> Event {
   rounds = List.filled_by(entrant.cells.size, at => {
     cell = entrant.cells[at]
     other = field.first_where(each_one => each_one.number == cell.opponent)
@@ -122,7 +122,12 @@ fn best_norm(rules: Rules, field: [Entrant], entrant: Entrant, pending: Str) -> 
     Round { round: at + 1, result, opponent: Opponent { ..other.person, name: "{other.number}" } }
   })
 
-  event = Event { player: "", federation: entrant.person.federation, rounds }
+  Event { player: "", federation: entrant.person.federation, rounds }
+}
+
+// Returns the longest norm, and the strongest of those.
+fn best_norm(rules: Rules, field: [Entrant], entrant: Entrant, pending: Str) -> Sheet? {
+  event = event_of(field, entrant, pending)
   model.all_norms(rules, event).max_by(sheet => (sheet.rounds.size, sheet.performance()))
 }
 
@@ -176,6 +181,49 @@ test "the list that's printed for a report is the one that trying every subset g
   for words in ["norm on", "a win", "a draw", "a loss", "must be played", "Berg\n"] {
     expect printed.count(words) >= 20
   }
+}
+
+// Says that a norm in the cut field's list rests on a set that the whole event doesn't permit.
+fn lists_forbidden_set(book: [Rules], field: [Entrant], cut: [Entrant]) -> Bool {
+  for at, entrant in cut {
+    for rules in book {
+      if expected_answer(rules, cut, entrant) is none { continue }
+      sheet = best_norm(rules, cut, entrant, "-") else continue
+      if not model.permitted_sets(rules, event_of(field, field[at], "-")).has(sheet) { return true }
+    }
+  }
+
+  false
+}
+
+test "the list through a round is that of lines cut by hand, unless the rules forbid the cut" {
+  var rng = random.new(47), refused = 0, with_norms = 0, with_norms_by_strict_rules = 0
+  for _ in 0..5000 {
+    field = random_field(edit rng)
+    var book = random_book(edit rng)
+    for edit rules in book { rules.general.omissions.later_rounds = rng.below(3) == 0 }
+
+    tournament = Tournament.parse(write_report(edit rng, field))
+    round = 1 + rng.below(field[0].cells.size)
+    cut = field.map(entrant => Entrant { ..entrant, cells: entrant.cells[..round] })
+    if lists_forbidden_set(book, field, cut) {
+      expect findings.find_norms_through(book, tournament, round) fails :would_leave_out(_, _)
+      refused += 1
+      continue
+    }
+
+    found = findings.find_norms_through(book, tournament, round)
+    expect reports.list_report(tournament.players.size, found) == expected_list(book, cut)
+    if round < tournament.last_round and not found.is_empty() {
+      with_norms += 1
+      if book.any(rules => not rules.general.omissions.later_rounds) {
+        with_norms_by_strict_rules += 1
+      }
+    }
+  }
+
+  // Each kind of answer came up often enough to have been tried.
+  expect refused >= 20 and with_norms >= 20 and with_norms_by_strict_rules >= 20
 }
 
 test "a report is refused once one line names another opponent in some round" {

@@ -1,5 +1,6 @@
 #!/bin/sh
 # Lists a report of 2,000 players and eleven rounds, with the last one pending, in ten seconds.
+# Then lists it through round 10.
 set -eu
 
 rules=$(dirname "$0")/../examples/rules.json
@@ -31,3 +32,7 @@ if [ "$seconds" -ge 10 ]; then
   echo "the list took $seconds seconds"
   exit 1
 fi
+
+"$PROGRAM" tournament "$rules" report.trf --through 10 > out
+test "$(grep -c ': WIM norm on 10 games, performance [0-9]*$' out)" = 1000
+test "$(tail -n 1 out)" = 'Players: 2000. Norms made: 1000. Awaiting the last round: 0.'
