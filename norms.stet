@@ -92,6 +92,7 @@ pub fn find_norms(all_rules: [Rules], tournament: Tournament) -> List<Finding> {
 pub fn find_norms_through(all_rules: [Rules], tournament: Tournament, round: Int) -> List<Finding>
     fails RoundError {
   claim terminates
+  claim same as findings.find_norms_through  // So all that's proved there holds.
 
   findings.find_norms_through(all_rules, tournament, round)
 }

@@ -26,6 +26,7 @@ pub data Prospect {
 // The list goes by start number, and then in the order of `all_rules`.
 pub fn find_norms(all_rules: [Rules], tournament: Tournament) -> List<Finding> {
   claim terminates
+  claim result == list_norms(all_rules, tournament, tournament.last_round)  // So its claims hold.
 
   list_norms(all_rules, tournament, tournament.last_round)
 }
@@ -35,6 +36,47 @@ pub fn find_norms(all_rules: [Rules], tournament: Tournament) -> List<Finding> {
 pub fn find_norms_through(all_rules: [Rules], tournament: Tournament, round: Int) -> List<Finding>
     fails RoundError {
   claim terminates
+  claim if succeeds {
+    1 <= round <= tournament.last_round and result == list_norms(all_rules, tournament, Size(round))
+  }
+
+  claim if 1 <= round <= tournament.last_round {
+    succeeds == every finding in list_norms(all_rules, tournament, Size(round)) {
+      every rules in all_rules {
+        if rules.norm.name == finding.norm {
+          tournament.may_stop_after(rules.general.omissions, finding.number, round)
+        }
+      }
+    }
+  }
+
+  // The last round is never refused, and changes nothing.
+  claim if 1 <= round == tournament.last_round {
+    succeeds and result == find_norms(all_rules, tournament)
+  }
+
+  // No later game counts or is awaited.
+  claim if succeeds {
+    every finding in result {
+      match finding.standing {
+        :made(set) => every game in set.games {
+          game.round <= round and tournament.both_report_as_played(finding.number, game.round)
+        }
+        :awaiting(_) => round == tournament.last_round
+      }
+    }
+  }
+
+  // Stopping early gets nobody a norm that the rules would deny them on their whole event.
+  claim if succeeds {
+    every finding in result {
+      if finding.standing is :made(set) and tournament.scorecard(finding.number) is some(whole) {
+        any rules in all_rules {
+          rules.norm.name == finding.norm and earns_norm(rules, whole.event, set.games)
+        }
+      }
+    }
+  }
 
   tournament.check_has_round(round)
   found = list_norms(all_rules, tournament, Size(round))
@@ -43,7 +85,36 @@ pub fn find_norms_through(all_rules: [Rules], tournament: Tournament, round: Int
     _ = tournament.scorecard_through(its_rules, finding.number, round)
   }
 
+  prove every finding in found {
+    every rules in all_rules {
+      if find_norm(rules, tournament, finding.number, Size(round)) == finding
+          and finding.standing is :made(set)
+          and tournament.scorecard(finding.number) is some(whole) {
+        earns_norm(rules, whole.event, set.games)
+      }
+    }
+  } by {
+    early_norm_stands(rules, tournament, finding, Size(round))
+  }
+
   found
+}
+
+// A norm on the rounds up to this one is a norm on the whole event, if the rest may be left out.
+proof fn early_norm_stands(rules: Rules, tournament: Tournament, finding: Finding, round: Size) {
+  claim if find_norm(rules, tournament, finding.number, round) == finding
+      and tournament.may_stop_after(rules.general.omissions, finding.number, round)
+      and finding.standing is :made(set)
+      and tournament.scorecard(finding.number) is some(whole) {
+    earns_norm(rules, whole.event, set.games)
+  }
+
+  if tournament.scorecard(finding.number) is some(whole) {
+    prove every game: Game {
+      whole.through(round).event.has_played(game)
+        == (whole.event.has_played(game) and game.round <= round)
+    }
+  }
 }
 
 fn list_norms(all_rules: [Rules], tournament: Tournament, round: Size) -> List<Finding> {

@@ -120,6 +120,13 @@ pub fn Tournament.scorecard_through(
   number: StartNumber,
   round: Int,
 ) -> Scorecard? fails RoundError {
+  claim succeeds
+    == (1 <= round <= @last_round
+      and every rules in all_rules { @may_stop_after(rules.general.omissions, number, round) })
+
+  claim if succeeds { (result is not none) == @players.has(number) }
+  claim if succeeds and @scorecard(number) is some(whole) { result == whole.through(Size(round)) }
+
   @check_has_round(round)
   card = try @scorecard(number)
   for rules in all_rules {
@@ -131,14 +138,38 @@ pub fn Tournament.scorecard_through(
   card.through(round)
 }
 
+// Says that the rules allow leaving out every game that the player played after this round.
+pub spec fn Tournament.may_stop_after(
+  self,
+  omissions: Omissions,
+  number: StartNumber,
+  round: Int,
+) -> Bool {
+  if @scorecard(number) is some(card) {
+    every game in card.event.played_games() {
+      game.round <= round or omissions.later_rounds or (omissions.wins and game.outcome == :win)
+    }
+  }
+}
+
 internal fn Tournament.check_has_round(self, round: Int) fails RoundError {
   if not 1 <= round <= @last_round { fail :no_such_round(@last_round) }
 }
 
 // Drops the later rounds, and a game that's pending in one, whatever the rules say.
 internal fn Scorecard.through(take self, round: Size) -> Scorecard {
+  spec finished = (old self).event.rounds
+  claim result.event == Event { ..(old self).event, rounds: finished[..min(round, finished.size)] }
+  claim result.pending == if finished.size + 1 <= round { (old self).pending } else { none }
+
   if round > @event.rounds.size { return self }
   Scorecard { event: Event { ..@event, rounds: @event.rounds[..round] }, pending: none }
+}
+
+pub proof fn last_round_drops_nothing(tournament: Tournament, number: StartNumber) {
+  claim if tournament.scorecard(number) is some(card) {
+    card.through(tournament.last_round) == card
+  }
 }
 
 fn Scorecard.first_unomittable_game(self, omissions: Omissions, after: Int) -> Game? {
