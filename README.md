@@ -36,6 +36,12 @@ player whose last game is pending is listed for each norm that some result bring
 what `check` does for that player's rounds, or `last-round` if their game is pending, whether or not
 they're eligible.
 
+With `--through ROUND`, each player is judged on their rounds from 1 to ROUND, as the report numbers
+them, and a game that's pending later isn't awaited. The whole report must still be good, and ROUND
+must be one of its rounds. If the rules don't allow leaving out `later_rounds`, ROUND is also
+refused when a norm in the list would leave out a later game, or when the `--player` has played one.
+A later win doesn't stand in the way if `wins` may be left out.
+
 Without `--norm`, every norm in the rules is judged. The exit code is 0 if one is made, 1 if none
 is, 2 for input that can't be used and 3 if the output couldn't be written. For `last-round`, 0
 means that some result of the proposed game brings a norm, whatever the "not played" row says.
@@ -109,7 +115,7 @@ The message names a line that's at fault, if one is.
 
 ## The library
 
-The library reads and prints nothing. [norms.stet](norms.stet) lists its types and its three
+The library reads and prints nothing. [norms.stet](norms.stet) lists its types and its four
 functions. In your own project, run `stet add THIS_FOLDER chess/norms`, and then:
 
 ```stet
@@ -127,6 +133,10 @@ pub fn hopefuls(rules_json: Str, report: [u8]) -> List<Text> {
   found.map(finding => "{finding.player}: {finding.norm}")
 }
 ```
+
+For `--through`, call `norms.find_norms_through(all_rules, tournament, round)`, or for one player,
+`tournament.scorecard_through(all_rules, number, round)`. Each fails with a `RoundError` if the round
+is refused.
 
 The search doesn't try each combination of wins, but its time still grows steeply. Judging one norm
 took milliseconds for 13 rounds, and in the slowest events that were tried, 0.2 seconds for 30, 6
@@ -173,6 +183,11 @@ Of a tournament, from its players' lines as they were read, it's **proved** that
   least result that's enough and whether there's a norm without the game.
 - A norm that's listed as made rests only on games that both players' lines have as played. Only
   `1`, `=` or `0` against an opponent is read as played.
+- Through a round, the list and a player's rounds are the same but for dropping the later rounds. No
+  later game counts or is awaited, and through the last round, nothing changes.
+- A round is refused just when the report doesn't have it, or when a listed norm, or the one player
+  who's asked for, would leave out a later game against the rules. So a norm that's listed as made
+  through a round is also one that the rules permit on all of that player's finished rounds.
 - Making the list never goes on forever.
 
 **Where the proofs stop.** They begin at the rules, the event and the lines as they were read, and
@@ -187,8 +202,9 @@ nothing is in it twice, and `--player`. On thousands of random events and rules,
 repeated opponents, whole verdicts, last-round answers and the numbers that `check` prints for each
 set are compared with a model that tries every subset, and on hundreds, so are the rows that
 `last-round` prints. It's also tested on random events that names change no answer if nobody is met
-twice. On thousands of random reports, the list that's printed is compared with the same model. The
-rest is tested on examples, including the use of the library from another project.
+twice. On thousands of random reports, the list that's printed is compared with the same model,
+whole and through a round. The rest is tested on examples, including the use of the library from
+another project.
 
 **Checked at run time** are the ranges and the order of what's in the files, and a few indexes, sums
 and preconditions, where a slip would stop the program. The proofs are about calls that return, and
