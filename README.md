@@ -160,13 +160,13 @@ one. Against that definition, for any rules and any event, it's **proved** of th
   has a higher performance.
 - For each set in a verdict, every count and limit is right, and so are the conditions that are
   marked as unmet and the size of each shortfall. Its score, adjusted average and performance are
-  exact, with only the rounding described above. It has a check of a quota's different people just
-  when they're fewer than the games that fill it.
+  exact, with only the rounding described above. The checks of different title holders are there
+  just when a holder fills the quota more than once.
 - The rating that's said to be raised is the set's lowest, in the earliest round if several are as
-  low, with its right round and its values before and after. None is named only if none is due.
+  low. Its round and its values before and after are right, and a raise that's due is never missed.
 - If there's no norm but a game was played, the shortfall is given on all the games. It's also given
   on the closest permitted set that has enough games and the right mix of opponents, just when that
-  set is closer.
+  set is closer: it fails fewer conditions, or as many by a smaller total.
 - The result that's needed in the last round brings the norm, and so does any better one, but no
   lesser one does. If none is given, none would.
 - Looking a norm up by its name gives that norm's rules.
@@ -179,32 +179,44 @@ Of a tournament, from its players' lines as they were read, it's **proved** that
 - A player's rounds are those on their line, up to the last round. Each opponent has the rating,
   title and federation on their own line, and two start numbers are never taken for one person.
 - The list has a norm for a player just when they're eligible and those rounds earn it, or, if their
-  game is pending, when some result of it would. It gives the set that's certified above, or the
-  least result that's enough and whether there's a norm without the game.
+  game is pending, when some result of it would. A norm that's made comes with its certified set.
+  One that's awaited comes with the least result that's enough, and whether the game must be played.
 - A norm that's listed as made rests only on games that both players' lines have as played. Only
   `1`, `=` or `0` against an opponent is read as played.
-- Through a round, the list and a player's rounds are the same but for dropping the later rounds. No
-  later game counts or is awaited, and through the last round, nothing changes.
-- A round is refused just when the report doesn't have it, or when a listed norm, or the one player
-  who's asked for, would leave out a later game against the rules. So a norm that's listed as made
-  through a round is also one that the rules permit on all of that player's finished rounds.
+- Judging through a round drops the later rounds, and changes nothing else. No later game counts or
+  is awaited. Through the last round, the answer is that of the whole report.
+- A norm that's listed as made through a round is also one that the rules permit on all of that
+  player's finished rounds. **A later game that's still pending can take it away,** unless the rules
+  allow leaving out `later_rounds`.
+- A round is refused if the report doesn't have it, or if stopping there leaves out a played game
+  against the rules, for a listed norm or for the one player who's asked for. No other round is
+  refused, so long as the norms have different names, as they do in one rules file. If you pass two
+  norms of the same name, either one's rules can refuse the round for both.
 - Making the list never goes on forever.
 
 **Where the proofs stop.** They begin at the rules, the event and the lines as they were read, and
 end at the values that the library returns. They can't show that src/regulations.stet or your rules
-file says what your federation's handbook does, or that two spellings aren't one person. The
-last-round answer is about a game that's played against the proposed opponent, so it promises
-nothing if that game is forfeited: see the "not played" row.
+file says what your federation's handbook does, or that two spellings aren't one person. Even a
+trailing space makes a second person, who can fill a quota. The last-round answer is about a game
+that's played against the proposed opponent, so it promises nothing if that game is forfeited: see
+the "not played" row.
 
-**Only tested** are reading the files and the options, the exit codes, and all that's printed,
-including the list of the rounds that were left out. So are the order of a tournament's list, that
-nothing is in it twice, and `--player`. On thousands of random events and rules, with and without
-repeated opponents, whole verdicts, last-round answers and the numbers that `check` prints for each
-set are compared with a model that tries every subset, and on hundreds, so are the rows that
-`last-round` prints. It's also tested on random events that names change no answer if nobody is met
-twice. On thousands of random reports, the list that's printed is compared with the same model,
-whole and through a round. The rest is tested on examples, including the use of the library from
-another project.
+**Only tested** are:
+
+- Reading the files and the options. That includes finding a report's players, and the values in
+  their columns, such as who is a woman and which result belongs to which round.
+- That every norm in the rules is judged if none is named (`all_rules`), and that `--player` hands
+  the player's rounds to `check` or `last-round`.
+- The order of a tournament's list, and that nothing is in it twice.
+- Which line, player or round a refusal names.
+- The exit codes, and all that's printed, including the list of the rounds that were left out.
+
+The tests compare the program with a model that tries every subset of the games. Verdicts, last-round
+answers and the numbers that `check` prints are compared on thousands of random events and rules,
+with and without repeated opponents, and the rows of `last-round` on hundreds. The printed list is
+compared on thousands of random reports, whole and through a round. Random events also test that
+names change no answer if nobody is met twice. The rest is tested on examples, including the use of
+the library from another project.
 
 **Checked at run time** are the ranges and the order of what's in the files, and a few indexes, sums
 and preconditions, where a slip would stop the program. The proofs are about calls that return, and
