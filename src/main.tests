@@ -656,3 +656,35 @@ test "--through hides neither a fault in a later round nor a missing player" wit
       == refusal("the report has no player 11")
   })
 }
+
+fn expect_bad_report(report: Str, message: Str) {
+  for options in ["", "--norm IM", "--player 7", "--through 1", "--through 1 --player 7"] {
+    expect run_tournament(report, options) == refusal("can't read the report: {message}")
+  }
+}
+
+const stray_line = "it doesn't begin with a code such as 001, so the report may have been wrapped"
+
+test "a wrapped report is refused, and isn't said to have no norms" with scenarios {
+  with_tool(() => expect_bad_report(samples.wrapped(fjord_masters, 80), "line 3: {stray_line}"))
+}
+
+test "wrapping a report can't hide a loss" with scenarios {
+  lost = with_results(fjord_masters, 9, [(9, "0"), (2, "1")])
+  wim = "8 Sæther, Åse (NOR): WIM norm on 9 games, performance 2380"
+  with_tool(() => {
+    write_file("rules", eight_game_rules_json(wins: false, later_rounds: false))
+    expect run_tournament(lost) == listing(made_norms[..2] + [wim], 3, 0)
+    expect_bad_report(samples.wrapped(lost, 170), "line 3: {stray_line}")
+  })
+}
+
+test "a report in which nobody has an opponent is refused" with scenarios {
+  with_tool(() => expect_bad_report(samples.cropped(fjord_masters, 80), "nobody has an opponent"))
+}
+
+test "a greeting before the players, and blank or coded lines after them, change nothing"
+    with scenarios {
+  report = "Dear officer,\n{fjord_masters}\n013 Oslo\nXXR 9\n### end\n\u{1a}\n"
+  with_tool(() => { expect run_tournament(report) == listing(made_norms, 4, 0) })
+}

@@ -107,6 +107,18 @@ pub fn overwrite(report: Str, line: Int, column: Int, text: Str) -> Text {
   lines.join("\n") + "\n"
 }
 
+// Breaks each line after every `width` characters, as mail may.
+pub fn wrapped(report: Str, width: Size) -> Text {
+  report.lines()
+    .flat_map(line => line.char_list().chunks(width).map(piece => Text.from_chars(piece)))
+    .join("\n")
+}
+
+// Keeps the first `width` characters of each line.
+pub fn cropped(report: Str, width: Size) -> Text {
+  report.lines().map(line => line.first_chars(width)).join("\n")
+}
+
 pub fn latin1(text: Str) -> List<u8> { text.char_list().map(char => u8(Int(char))) }
 
 // Returns the report with these results in a round, for the players on these lines.
