@@ -6,6 +6,7 @@ import ./findings
 import ./model { Sheet, pick }
 import ./reports
 import ./rules { Rules }
+import ./samples
 import ./tournaments { Tournament }
 import ./trf { ReportError }
 
@@ -238,4 +239,29 @@ test "a report is refused once one line names another opponent in some round" {
     cell.opponent = opponent
     expect Tournament.parse(write_report(edit rng, field)) fails ReportError { line: some(_), .. }
   }
+}
+
+const digits = ascii_set("0123456789")
+
+test "a report gets no answer if it's wrapped, at whatever width" {
+  var rng = random.new(53), refused = 0, disguised = 0
+  for _ in 0..100 {
+    report = write_report(edit rng, random_field(edit rng)).replace("\r", "\n")
+    longest = report.lines().map(line => line.char_count()).max() else panic("it has lines")
+    for width in 1..longest {
+      broken = samples.wrapped(report, width)
+
+      // README.md gives this limit: a piece such as "1201 w 1" passes for a line with a code.
+      if broken.lines().all(line => line.is_blank() or line.skip(0, digits) >= 3) {
+        disguised += 1
+        continue
+      }
+
+      expect Tournament.parse(broken) fails ReportError { .. }
+      refused += 1
+    }
+  }
+
+  // The limit lets few widths off.
+  expect refused >= 100 * disguised
 }

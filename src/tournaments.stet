@@ -15,7 +15,7 @@ pub type Tournament {
   }
 
   claim every _, player in @players { is_unpaired_after(player, @last_round) }
-  claim @last_round == 0 or any _, player in @players { player.pairing(@last_round) != :unpaired }
+  claim any _, player in @players { player.pairing(@last_round) != :unpaired }
 
 // Says that the opponent's line, if there's an opponent, tells of the same game in this round.
 spec fn is_confirmed(

@@ -57,6 +57,31 @@ test "other lines are ignored, but count toward the line numbers" {
   expect players.size == 10 and players[0].line == 7
 }
 
+fn is_accepted_after_a_player(line: Str) -> Bool {
+  _ = read_players("{fjord_masters.lines()[1]}\n{line}\n") catch e {
+    expect e.line == 2
+    return false
+  }
+
+  true
+}
+
+test "after the first player, a line must be blank or begin with a code" {
+  for point in List.filled_by(0x180, at => at) + [0x2003, 0x2028, 0xfeff, 0xff11] {
+    char = Char.of(u32(point)) else panic("it's a character")
+    if char is '\n' | '\r' { continue }  // These end a line, so none holds them.
+
+    is_blank = point <= 32 or 127 <= point <= 159
+    expect is_accepted_after_a_player(" {char}\t") == is_blank
+    expect is_accepted_after_a_player("{char}{char}") == is_blank
+
+    is_code = "0123456789ABCDEFGHIJKLMNOPQRSTUVWXYZ#".contains("{char}")
+    for line in ["{char}XR", "X{char}R 9", "XX{char}æ"] {
+      expect is_accepted_after_a_player(line) == is_code
+    }
+  }
+}
+
 test "a rating that's blank or 0 is none" {
   expect edited(49, each("    ", "   0", "0   ", "0000")).rating is none
 }
