@@ -7,6 +7,10 @@
    refused if a norm in the list, or the verdict for `--player`, would leave out such a game. Rules
    with `later_rounds`, like the example, are never affected. If the question is only how things
    stood at the time, rule 3 needs an exception.
+2. **Should a line that begins like a round be refused?** A piece such as `1201 w 1` or `0008 w =`
+   begins with three digits, so the ticket's rule ignores it. If a report is wrapped so that every
+   piece is like that, it reads as a shorter event. That takes start numbers that are padded with
+   zeros, or are all 100 or more.
 
 ## Rules that must always hold
 1. A norm is certified only if every condition holds on one and the same set of games.
@@ -25,6 +29,8 @@
 11. However a report writes an unplayed game, it never counts.
 12. No game after the round that `--through` names counts toward a norm, or is awaited.
 13. Through the report's last round, the answer is the same as without `--through`.
+14. No answer comes from a report in which nobody has an opponent, or in which a line after the
+    first player's is neither blank nor begins with a code.
 
 ## Other rules
 - The rules can permit two kinds of omission, alone or combined: any games that the player won, and
@@ -57,6 +63,8 @@
 - A rating is 1 to 9999, and 0 isn't taken to mean unrated. The titles are GM, IM, FM, CM, WGM,
   WIM, WFM and WCM.
 - A report may begin with a byte order mark. CR LF is one line end, and any other CR or LF is one too.
+- In a report, a space is U+0020 alone, so a no-break space isn't one. The control characters are
+  U+0000 to U+001F and U+007F to U+009F.
 - A report's numbers are digits alone, with or without leading zeros, so an opponent of `0` is none.
   Its titles, federations and results are in capitals, and a name may be blank.
 - In a report's column 10, `w` or `f` is a woman, and `m` or a blank isn't, and the capitals mean

@@ -90,8 +90,10 @@ and the library returns that check too.
 The average and the percentage are rounded to the nearest whole number, and a half goes up.
 
 **The report** ([example](examples/report.trf)) is TRF, in UTF-8 or else Latin-1, with lines that
-end in LF, CR or both. Each line that begins with `001` is a player, and the others are ignored.
-Columns count characters from 1, and only these are read:
+end in LF, CR or both. Each line that begins with `001` is a player. The others are ignored,
+but after the first player, each must hold only spaces and control characters, or begin with a code:
+three characters that are each a digit, a capital from A to Z or `#`. That's how a report that was
+wrapped, as by mail, is noticed. Columns count characters from 1, and only these are read:
 
 | Columns | Meaning |
 |-|-|
@@ -110,8 +112,11 @@ against an opponent is pending, which only the last round may be.
 
 Two opponents must name each other. Their results must both be played, for one point at most
 together, or both unplayed, or both pending. A report is refused if it breaks these rules, repeats a
-start number, pairs a player with themself or someone missing, has a bad value or has no players.
-The message names a line that's at fault, if one is.
+start number, pairs a player with themself or someone missing, has a bad value or has nobody with an
+opponent. The message names a line that's at fault, if one is.
+
+**If the last rounds are cleanly cut from every line, the report reads as a shorter event.** So can
+a wrapped one, if every broken-off piece happens to begin like a code, as `1201 w 1` does.
 
 ## The library
 

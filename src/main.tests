@@ -631,9 +631,6 @@ test "--through refuses what isn't one of the report's rounds" with scenarios {
       result = run_tournament(fjord_masters, "--through {round} {player}")
       expect result.exit_code == 2 and result.stdout == "" and result.stderr.contains("--through")
     }
-
-    expect run_tournament(fjord_masters.lines()[1].first_chars(90), "--through 1")
-      == refusal("can't judge through round 1: the report has no rounds")
   })
 }
 

@@ -5,7 +5,7 @@ import ./trf { Pairing, Player, ReportError, StartNumber }
 
 pub type Tournament {
   pub readonly players: Map<StartNumber, Player>,
-  pub readonly last_round: Size,  // The latest in which anyone has an opponent, or 0.
+  pub readonly last_round: Size,  // The latest in which anyone has an opponent.
 }
   claim every number, player in @players { player.number == number }
 
@@ -104,7 +104,6 @@ pub type RoundError =
 pub RoundError is Shown {
   fn text(self) -> Text {
     match self {
-      :no_such_round(0) => "the report has no rounds"
       :no_such_round(last_round) => "the report has rounds 1 to {last_round}"
       :would_leave_out(number, round) =>
         "the rules don't allow player {number}'s game in round {round} to be left out"
@@ -258,6 +257,10 @@ fn Tournament.new(lines: [Player]) -> Tournament {
 
   players = by_start_number(lines)
   last_round = latest_paired_round(lines)
+  if last_round == 0 {
+    fail ReportError { line: none, reason: "nobody has an opponent" }
+  }
+
   for player in lines { check_rounds(players, player, last_round) }
 
   Tournament { players, last_round }

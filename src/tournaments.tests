@@ -49,7 +49,6 @@ test "only the last round may be pending" {
 
 test "a later round in which nobody has an opponent isn't the last" {
   expect Tournament.parse(overwrite(before_last_round(), 5, 182, "0000 - H")).last_round == 9
-  expect Tournament.parse(fjord_masters.lines()[1].first_chars(90)).last_round == 0
 }
 
 test "a start number that's repeated is refused, even on the same line again" {
@@ -59,6 +58,20 @@ test "a start number that's repeated is refused, even on the same line again" {
 
 test "a report with no players is refused" {
   expect refusal_of(each("", "012 Fjord Masters\n")) == "it has no players"
+}
+
+test "a report needs someone with an opponent, though not a game that was played" {
+  no_rounds = samples.cropped(fjord_masters, 90)
+  expect refusal_of(each(no_rounds, overwrite(no_rounds, 2, 92, "0000 - 1")))
+    == "nobody has an opponent"
+
+  symbol = each("-", " ")
+  paired = overwrite(overwrite(no_rounds, 2, 92, "   2 w {symbol}"), 3, 92, "   1 b {symbol}")
+  expect refusal_of(paired) == "accepted"
+}
+
+test "a report whose last rounds are cleanly cut off reads as a shorter event" {
+  expect Tournament.parse(samples.cropped(fjord_masters, 170)).last_round == 8
 }
 
 fn card(report: Str, number: StartNumber) -> Scorecard {
@@ -135,9 +148,6 @@ test "a round that the report doesn't have is refused" {
   round = each(Int.min_value(), -1, 0, 10, Int.max_value())
   report = overwrite(fjord_masters, 5, 182, "0000 - H")
   expect card_through(report, 4, round) fails :no_such_round(9)
-  expect card_through(fjord_masters.lines()[1].first_chars(90), 1, each(0, 1)) fails :no_such_round(
-    0
-  )
 }
 
 test "a later game is left out only if the rules allow it" {

@@ -40,8 +40,14 @@ pub ReportError is Shown {
 pub fn read_players(source: [u8]) -> List<Player> {
   var players = List<Player>()
   for at, text in decode(source).replace("\r\n", "\n").replace("\r", "\n").lines() {
+    line = Line { number: at + 1, chars: text.char_list() }
     if text.starts_with("001") {
-      players.push(Line { number: at + 1, chars: text.char_list() }.player())
+      players.push(line.player())
+    } else if not (players.is_empty() or line.is_blank() or line.has_code()) {
+      // It may be the rest of a player's line, whose later rounds would be lost.
+      fail line.refusal(
+        "it doesn't begin with a code such as 001, so the report may have been wrapped"
+      )
     }
   }
 
@@ -54,6 +60,15 @@ fn decode(source: [u8]) -> Text {
 }
 
 data Line { number: Int, chars: List<Char> }
+
+// Control characters count as blank, such as the Ctrl-Z that ends some files.
+fn Line.is_blank(self) -> Bool {
+  @chars.all(char => char is '\u{0}'..=' ' | '\u{7f}'..='\u{9f}')
+}
+
+fn Line.has_code(self) -> Bool {
+  @chars.size >= 3 and @chars[..3].all(char => char is '0'..='9' | 'A'..='Z' | '#')
+}
 
 fn Line.player(self) -> Player {
   number = StartNumber.of(@number_in(5, 8, "the start number"))
