@@ -685,3 +685,12 @@ test "a greeting before the players, and blank or coded lines after them, change
   report = "Dear officer,\n{fjord_masters}\n013 Oslo\nXXR 9\n### end\n\u{1a}\n"
   with_tool(() => { expect run_tournament(report) == listing(made_norms, 4, 0) })
 }
+
+test "a value that's one column off is refused, with its line and column" with scenarios {
+  (report, line, column) = each(
+    (overwrite(fjord_masters, 2, 49, " 2590"), 2, 53),
+    (overwrite(fjord_masters, 2, 48, "2590 "), 2, 48),
+    (overwrite(overwrite(fjord_masters, 5, 179, " 1"), 6, 179, " 0"), 5, 180),
+  )
+  with_tool(() => expect_bad_report(report, "line {line}: column {column} must be a space"))
+}
