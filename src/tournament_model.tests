@@ -265,3 +265,38 @@ test "a report gets no answer if it's wrapped, at whatever width" {
   // The limit lets few widths off, though many of these fields have only four-digit start numbers.
   expect refused >= 30 * disguised
 }
+
+// Returns the line with what's in these columns moved by `step` columns.
+fn shifted(line: Str, first: Int, last: Int, step: Int) -> Text {
+  value = Text.from_chars(line.char_list()[first - 1..last])
+  erased = samples.overwrite(line, 1, first, " ".repeat(last + 1 - first))
+  samples.overwrite(erased, 1, first + step, value)
+}
+
+test "whichever value is one column off, its line is refused or is read as it was meant" {
+  var rng = random.new(59), refused = 0
+  for _ in 0..500 {
+    entrant = random_field(edit rng)[0]
+    line = write_line(edit rng, entrant).pad_end(200)
+    var spans: List<(Int, Int)> = [(5, 8), (10, 10), (11, 13), (15, 47), (49, 52), (54, 56)]
+    for at in 0..10 * entrant.cells.size by 10 {
+      spans.extend([(92 + at, 95 + at), (97 + at, 97 + at), (99 + at, 99 + at)])
+    }
+
+    for (first, last) in spans {
+      for step in [-1, 1] {
+        // The format has no gap between the sex and the title, so W and GM can be WGM.
+        if (first, step) is (10, 1) | (11, -1) { continue }
+
+        players = trf.read_players(shifted(line, first, last, step)) catch _ {
+          refused += 1
+          continue
+        }
+
+        expect players == trf.read_players(line)
+      }
+    }
+  }
+
+  expect refused >= 1000
+}

@@ -40,6 +40,23 @@ test "a value may fill its columns, and what's beside them isn't read" {
   expect player.pairings[..2] == [:finished(1234, :draw), :finished(5, :win)]
 }
 
+test "each gap between the values must be a space, and no other column need be" {
+  char = each("#", "0", "ø", "\t", "\u{a0}")
+  var gaps: List<Int> = [4, 9, 14, 48, 53, 57]
+  for later in 0..120 by 10 {
+    gaps.extend([90 + later, 91 + later, 96 + later, 98 + later])
+  }
+
+  for column in 4..210 {
+    var is_named = false
+    _ = edited(column, char) catch e {
+      is_named = e == ReportError { line: 9, reason: "column {column} must be a space" }
+    }
+
+    expect is_named == gaps.has(column)
+  }
+}
+
 test "the encoding and the line ends change nothing" {
   text = fjord_masters.replace("\n", each("\n", "\r", "\r\n"))
   source = each(copy text.bytes, latin1(text), copy text.trim_end().bytes)
