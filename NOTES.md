@@ -31,6 +31,7 @@
 13. Through the report's last round, the answer is the same as without `--through`.
 14. No answer comes from a report in which nobody has an opponent, or in which a line after the
     first player's is neither blank nor begins with a code.
+15. No answer comes from a report that has anything but a space in a gap of a player's line.
 
 ## Other rules
 - The rules can permit two kinds of omission, alone or combined: any games that the player won, and

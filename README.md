@@ -106,6 +106,10 @@ wrapped, as by mail, is noticed. Columns count characters from 1, and only these
 | 92-95 | Round 1's opponent. Blank or 0000 is none, and makes the round a bye |
 | 99 | Its result. Each later round is ten columns on |
 
+So that a value that's one column off isn't misread, a player's line may have only a space in columns
+4, 9, 14, 48, 53 and 57, and in each round's gaps: 90, 91, 96 and 98 for round 1. Anything else
+there refuses the report, and the column is named. Columns past a line's end are blank.
+
 The results `1`, `=` and `0` were played, `+` and `-` are forfeits, and `W`, `D`, `L`, `H`, `F`, `U`
 and `Z` count as byes. The last round is the latest in which anyone has an opponent. A blank result
 against an opponent is pending, which only the last round may be.

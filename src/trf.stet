@@ -71,6 +71,8 @@ fn Line.has_code(self) -> Bool {
 }
 
 fn Line.player(self) -> Player {
+  @check_gaps()
+
   number = StartNumber.of(@number_in(5, 8, "the start number"))
     else fail @refusal("the start number must be 1 or more")
   federation = Federation.of(@columns(54, 56))
@@ -86,6 +88,20 @@ fn Line.player(self) -> Player {
     federation,
     pairings: @pairings(),
   }
+}
+
+// A value that's one column off spills into a gap, and what's left of it may pass for another
+// value.
+fn Line.check_gaps(self) {
+  for at, char in @chars {
+    column = at + 1
+    if is_gap(column) and char != ' ' { fail @refusal("column {column} must be a space") }
+  }
+}
+
+fn is_gap(column: Int) -> Bool {
+  // The rounds begin at column 90, and take ten columns each.
+  if column < 90 { column is 4 | 9 | 14 | 48 | 53 | 57 } else { column % 10 is 0 | 1 | 6 | 8 }
 }
 
 fn Line.is_woman(self) -> Bool {

@@ -32,9 +32,9 @@ test "each value is read from its columns, which count characters" {
   expect players[9].title is none and players[9].rating is none and not players[9].is_woman
 }
 
-test "a value may fill its columns, and what's beside them isn't read" {
+test "a value may fill its columns, and columns 58 to 89 aren't read" {
   name = "ø".repeat(33)
-  player = edited(4, "#9876#wWIM#{name}#9999#ISL{"#".repeat(35)}1234###=##")
+  player = edited(4, " 9876 wWIM {name} 9999 ISL {"#".repeat(32)}  1234 w =")
   expect (player.number, player.title, player.name) == (9876, :wim, name)
   expect (player.rating, player.federation) == (9999, "ISL")
   expect player.pairings[..2] == [:finished(1234, :draw), :finished(5, :win)]
