@@ -694,3 +694,35 @@ test "a value that's one column off is refused, with its line and column" with s
   )
   with_tool(() => expect_bad_report(report, "line {line}: column {column} must be a space"))
 }
+
+test "a game with no color is refused" with scenarios {
+  color = each("-", " ")
+  report = overwrite(overwrite(fjord_masters, 5, 127, color), 11, 127, color)
+  with_tool(
+    () => expect_bad_report(
+      report,
+      "line 5: round 4 has a result of 1, and an opponent but no color",
+    )
+  )
+}
+
+test "a loss with a color but no opponent is refused, and isn't taken for a bye" with scenarios {
+  report = overwrite(overwrite(fjord_masters, 3, 132, "0000"), 9, 132, "0000")
+  with_tool(() => {
+    write_file("rules", eight_game_rules_json())
+    expect_bad_report(report, "line 3: round 5 has a result of 1, and a color but no opponent")
+  })
+}
+
+test "a color may be a capital, a forfeit needs none, and a bye has none" with scenarios {
+  (ours, theirs, lines) = each(
+    ("  10 W 1", "   4 B 0", made_norms[..]),
+    ("  10 - +", "   4 - -", made_norms[1..]),
+    ("  10 w +", "   4 b -", made_norms[1..]),
+    ("0000 - 1", "0000 - 0", made_norms[1..]),
+  )
+  report = overwrite(overwrite(fjord_masters, 5, 122, ours), 11, 122, theirs)
+  with_tool(() => {
+    expect run_tournament(report) == listing(lines, lines.size, 0)
+  })
+}
