@@ -62,6 +62,11 @@ fn play_round(edit rng: Rng, edit field: List<Entrant>, may_be_pending: Bool) {
   }
 }
 
+fn random_color(edit rng: Rng, cell: Cell) -> Text {
+  has_color = if "1=0".contains(cell.symbol) { cell.opponent > 0 } else { rng.below(2) == 0 }
+  if has_color { pick(edit rng, ["w", "W", "b", "B"]) } else { pick(edit rng, ["-", " ", "s"]) }
+}
+
 fn write_line(edit rng: Rng, entrant: Entrant) -> Text {
   person = entrant.person
   number = "{entrant.number}".pad_start(4)
@@ -77,7 +82,7 @@ fn write_line(edit rng: Rng, entrant: Entrant) -> Text {
     "001 {number} {sex}{title} {person.name.pad_end(33)} {rating} {person.federation}".pad_end(89)
   for cell in entrant.cells {
     opponent = if cell.opponent > 0 { "{cell.opponent}" } else { pick(edit rng, ["", "0000"]) }
-    line.add("  {opponent.pad_start(4)} w {cell.symbol}")
+    line.add("  {opponent.pad_start(4)} {random_color(edit rng, cell)} {cell.symbol}")
   }
 
   if rng.below(4) == 0 { line.add("  0000 - H") }

@@ -122,6 +122,32 @@ test "each result is read as itself, and as nothing if there's no opponent" {
   expect edited(92, "{each("    ", "0000", "   0")} - {symbol}").pairing(1) == :unpaired
 }
 
+test "a result of 1, = or 0 needs both an opponent and a color, or neither" {
+  (opponent, has_opponent) = each(("   5", true), (each("    ", "0000", "   0"), false))
+  (color, has_color) =
+    each((each("w", "W", "b", "B"), true), (each("-", " ", "s", "1", "ß"), false))
+  (symbol, ending) = each(("1", RoundResult.win), ("=", RoundResult.draw), ("0", RoundResult.loss))
+  for round in 1..=10 {
+    (column, text) = (82 + 10 * round, "{opponent} {color} {symbol}")
+    match (has_opponent, has_color) {
+      (true, true) => {
+        expect edited(column, text).pairing(round) == :finished(5, ending)
+      }
+      (false, false) => { expect edited(column, text).pairing(round) == :unpaired }
+      else => {
+        expect edited(column, text) fails ReportError { line: some(9), .. }
+      }
+    }
+  }
+}
+
+test "with any other result, or none, the color changes nothing" {
+  (opponent, symbol) =
+    (each("   5", "0000"), each("+", "-", "W", "D", "L", "H", "F", "U", "Z", " "))
+  expect edited(92, "{opponent} {each("B", "-", " ", "s")} {symbol}")
+    == edited(92, "{opponent} w {symbol}")
+}
+
 test "a line is blank past its end" {
   line = fjord_masters.lines()[8]
   expect read_players(line.first_chars(56))[0].pairing(1) == :unpaired
