@@ -32,6 +32,8 @@
 14. No answer comes from a report in which nobody has an opponent, or in which a line after the
     first player's is neither blank nor begins with a code.
 15. No answer comes from a report that has anything but a space in a gap of a player's line.
+16. No answer comes from a report that has `1`, `=` or `0` with an opponent but no color, or with a
+    color but no opponent.
 
 ## Other rules
 - The rules can permit two kinds of omission, alone or combined: any games that the player won, and

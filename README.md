@@ -104,6 +104,7 @@ wrapped, as by mail, is noticed. Columns count characters from 1, and only these
 | 49-52 | The rating. Blank or 0 is unrated |
 | 54-56 | The federation |
 | 92-95 | Round 1's opponent. Blank or 0000 is none, and makes the round a bye |
+| 97 | Its color: `w` or `b`, or their capitals. Anything else is no color |
 | 99 | Its result. Each later round is ten columns on |
 
 So that a value that's one column off isn't misread, a player's line may have only a space in columns
@@ -112,7 +113,9 @@ there refuses the report, and the column is named. Columns past a line's end are
 
 The results `1`, `=` and `0` were played, `+` and `-` are forfeits, and `W`, `D`, `L`, `H`, `F`, `U`
 and `Z` count as byes. The last round is the latest in which anyone has an opponent. A blank result
-against an opponent is pending, which only the last round may be.
+against an opponent is pending, which only the last round may be. With `1`, `=` or `0`, a round must
+have both an opponent and a color, or neither. With any other result, or none, the color doesn't
+matter.
 
 Two opponents must name each other. Their results must both be played, for one point at most
 together, or both unplayed, or both pending. A report is refused if it breaks these rules, repeats a

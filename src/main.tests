@@ -425,7 +425,7 @@ test "a win that's unplayed, or scored as a loss, costs the norm" with scenarios
     with_results(fjord_masters, 4, [(5, "+"), (11, "-")]),
     with_results(fjord_masters, 4, [(5, "W"), (11, "L")]),
     with_results(fjord_masters, 4, [(5, "0"), (11, "0")]),
-    overwrite(overwrite(fjord_masters, 5, 122, "0000"), 11, 122, "0000"),
+    overwrite(overwrite(fjord_masters, 5, 122, "0000 -"), 11, 122, "0000 -"),
   )
   with_tool(() => {
     expect run_tournament(report, "--norm GM")

@@ -27,8 +27,8 @@ test "a pairing that the other line doesn't confirm is refused" {
     (5, "   4", "line 5: in round 4, the player is their own opponent"),
     (5, "  11", "line 5: in round 4, there's no player 11"),
     (5, "   9", "line 5: in round 4, player 9 doesn't have this player as their opponent"),
-    (5, "0000", "line 11: in round 4, player 4 doesn't have this player as their opponent"),
-    (11, "0000", "line 5: in round 4, player 10 doesn't have this player as their opponent"),
+    (5, "0000 -", "line 11: in round 4, player 4 doesn't have this player as their opponent"),
+    (11, "0000 -", "line 5: in round 4, player 10 doesn't have this player as their opponent"),
   )
   expect refusal_of(overwrite(fjord_masters, line, 122, opponent)) == message
 }
@@ -139,7 +139,7 @@ test "a scorecard through the last round is the whole one, whatever the rules al
 
 test "a round in which nobody has an opponent still takes up its number" {
   var report = "{fjord_masters}"
-  for line in 2..=11 { report = overwrite(report, line, 122, "0000") }
+  for line in 2..=11 { report = overwrite(report, line, 122, "0000 -") }
   bye = Round { round: 4, result: :bye, opponent: none }
   expect card_through(report, 4, 4)?.event.rounds == solberg(3).rounds + [bye]
 }

@@ -124,7 +124,15 @@ fn Line.pairings(self) -> List<Pairing> {
   for start in 92..=@chars.size by 10 {
     round = pairings.size + 1
     opponent = StartNumber.of(@number_in(start, start + 3, "round {round}'s opponent"))
+    has_color = @columns(start + 5, start + 5).lower_ascii() is "w" | "b"
     symbol = @columns(start + 7, start + 7)
+
+    // With just one of the two, the round could be either a game or a bye.
+    if symbol is "1" | "=" | "0" and has_color != (opponent is not none) {
+      half = if has_color { "a color but no opponent" } else { "an opponent but no color" }
+      fail @refusal("round {round} has a result of {symbol}, and {half}")
+    }
+
     pairings.push(
       read_pairing(opponent, symbol) else fail @refusal("round {round}'s result can't be {symbol}")
     )
