@@ -644,6 +644,30 @@ test "--through certifies nothing that leaves out a game against the rules" with
   })
 }
 
+test "--through calls no norm made that a pending game can take away" with scenarios {
+  (option, number) = each(("", 7), ("--norm WGM", 8), ("--player 8", 8))
+  reason = "the rules don't allow player {number}'s game in round 9 to be left out"
+  with_tool(() => {
+    write_file("rules", eight_game_rules_json(wins: each(false, true), later_rounds: false))
+    expect run_tournament(before_last_round(), "--through 8 {option}")
+      == refusal("can't judge through round 8: {reason}")
+  })
+}
+
+test "a pending game refuses no round if it's awaited, or if no norm is listed" with scenarios {
+  strict = eight_game_rules_json(wins: false, later_rounds: false)
+  with_tool(() => {
+    write_file("rules", strict)
+    result = run_tournament(before_last_round(), each("", "--through 9"))
+    expect result.exit_code == 0
+    expect result.stdout.ends_with("Norms made: 0. Awaiting the last round: 5.\n")
+
+    write_file("rules", strict.replace(`"min_games": 8`, `"min_games": 9`))
+    expect run_tournament(before_last_round(), "--through 8")
+      == CommandResult { ..listing([], 0, 0), exit_code: 1 }
+  })
+}
+
 test "--through hides neither a fault in a later round nor a missing player" with scenarios {
   with_tool(() => {
     expect run_tournament(with_results(fjord_masters, 9, [(6, "1")]), "--through 8") == refusal(
