@@ -78,6 +78,21 @@ pub fn find_norms_through(all_rules: [Rules], tournament: Tournament, round: Int
     }
   }
 
+  // Nor can a pending game take the norm away, however it ends.
+  claim if succeeds {
+    every finding in result {
+      if finding.standing is :made(set)
+          and tournament.scorecard(finding.number) is some(whole)
+          and whole.pending is some(opponent) {
+        any rules in all_rules {
+          rules.norm.name == finding.norm and every outcome: Outcome {
+            earns_norm(rules, whole.event.followed_by(outcome, opponent), set.games)
+          }
+        }
+      }
+    }
+  }
+
   tournament.check_has_round(round)
   found = list_norms(all_rules, tournament, Size(round))
   for finding in found {

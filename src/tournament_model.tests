@@ -189,13 +189,17 @@ test "the list that's printed for a report is the one that trying every subset g
   }
 }
 
-// Says that a norm in the cut field's list rests on a set that the whole event doesn't permit.
+// Says that a norm in the cut field's list rests on a set that the whole event doesn't permit, for
+// some way that a pending game can end.
 fn lists_forbidden_set(book: [Rules], field: [Entrant], cut: [Entrant]) -> Bool {
   for at, entrant in cut {
     for rules in book {
       if expected_answer(rules, cut, entrant) is none { continue }
-      sheet = best_norm(rules, cut, entrant, "-") else continue
-      if not model.permitted_sets(rules, event_of(field, field[at], "-")).has(sheet) { return true }
+      for ending in ["1", "=", "0", "-"] {
+        sheet = best_norm(rules, cut, entrant, ending) else continue
+        whole = event_of(field, field[at], ending)
+        if not model.permitted_sets(rules, whole).has(sheet) { return true }
+      }
     }
   }
 
