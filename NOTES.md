@@ -1,13 +1,7 @@
 # Notes
 
 ## Open questions
-1. **May `--through` leave out a game that the rules don't allow to be left out?** The ticket judges
-   everyone on rounds 1 to ROUND. But if the rules forbid leaving out later rounds, that would
-   certify a norm without a later loss, against SPEC.md and rule 3. So that rule is kept: ROUND is
-   refused if a norm in the list, or the verdict for `--player`, would leave out such a game. Rules
-   with `later_rounds`, like the example, are never affected. If the question is only how things
-   stood at the time, rule 3 needs an exception.
-2. **Should a line that begins like a round be refused?** A piece such as `1201 w 1` or `0008 w =`
+1. **Should a line that begins like a round be refused?** A piece such as `1201 w 1` or `0008 w =`
    begins with three digits, so the ticket's rule ignores it. If a report is wrapped so that every
    piece is like that, it reads as a shorter event. That takes start numbers that are padded with
    zeros, or are all 100 or more.
@@ -34,6 +28,7 @@
 15. No answer comes from a report that has anything but a space in a gap of a player's line.
 16. No answer comes from a report that has `1`, `=` or `0` with an opponent but no color, or with a
     color but no opponent.
+17. A norm that's listed as made stays a norm, however a pending game ends.
 
 ## Other rules
 - The rules can permit two kinds of omission, alone or combined: any games that the player won, and

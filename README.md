@@ -39,8 +39,9 @@ they're eligible.
 With `--through ROUND`, each player is judged on their rounds from 1 to ROUND, as the report numbers
 them, and a game that's pending later isn't awaited. The whole report must still be good, and ROUND
 must be one of its rounds. If the rules don't allow leaving out `later_rounds`, ROUND is also
-refused when a norm in the list would leave out a later game, or when the `--player` has played one.
-A later win doesn't stand in the way if `wins` may be left out.
+refused when a norm in the list would leave out a later game, or when the `--player` has one. A
+later win doesn't stand in the way if `wins` may be left out, but a pending game does, just as a
+loss would. One player's later game can refuse the whole list.
 
 Without `--norm`, every norm in the rules is judged. The exit code is 0 if one is made, 1 if none
 is, 2 for input that can't be used and 3 if the output couldn't be written. For `last-round`, 0

@@ -79,13 +79,13 @@ test "there's no list through a round that the report doesn't have" {
 
 test "a round is refused only if a listed norm leaves out a game against the rules" {
   only_wins = eight_game_rules_json(later_rounds: false)
-  expect listed_through(fjord_masters, 8, only_wins) fails :would_leave_out(7, 9)
-  expect listed_through(fjord_masters, 7, only_wins).is_empty()
+  report = each("{fjord_masters}", before_last_round())
+  expect listed_through(report, 8, only_wins) fails :would_leave_out(7, 9)
+  expect listed_through(report, 7, only_wins).is_empty()
 
-  // Dahl and Sæther win in round 9, or haven't played it. Their opponents' losses don't matter.
+  // Dahl and Sæther win in round 9. Their opponents' losses don't matter.
   won = with_results(fjord_masters, 9, [(8, "1"), (3, "0"), (9, "1"), (2, "0")])
-  expect listed_through(each(won, before_last_round()), 8, only_wins)
-    == ["7 IM 2514", "8 WGM 2416", "8 WIM 2397"]
+  expect listed_through(won, 8, only_wins) == ["7 IM 2514", "8 WGM 2416", "8 WIM 2397"]
 }
 
 test "each norm's own rules say what it may leave out" {

@@ -640,7 +640,6 @@ test "--through certifies nothing that leaves out a game against the rules" with
     write_file("rules", eight_game_rules_json(later_rounds: false))
     expect run_tournament(fjord_masters, "--through 8 {each("", "--player 7")}")
       == refusal("can't judge through round 8: {reason}")
-    expect run_tournament(before_last_round(), "--through 8") == listing(eight_round_norms, 3, 0)
   })
 }
 

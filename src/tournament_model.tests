@@ -208,7 +208,7 @@ fn lists_forbidden_set(book: [Rules], field: [Entrant], cut: [Entrant]) -> Bool 
 
 test "the list through a round is that of lines cut by hand, unless the rules forbid the cut" {
   var rng = random.new(47), refused = 0, with_norms = 0, with_norms_by_strict_rules = 0
-  for _ in 0..5000 {
+  for _ in 0..10_000 {
     field = random_field(edit rng)
     var book = random_book(edit rng)
     for edit rules in book { rules.general.omissions.later_rounds = rng.below(3) == 0 }

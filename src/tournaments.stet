@@ -129,15 +129,16 @@ pub fn Tournament.scorecard_through(
   @check_has_round(round)
   card = try @scorecard(number)
   for rules in all_rules {
-    if card.first_unomittable_game(rules.general.omissions, after: round) is some(game) {
-      fail :would_leave_out(number, game.round)
+    if card.first_unomittable_round(rules.general.omissions, after: round) is some(later) {
+      fail :would_leave_out(number, later)
     }
   }
 
   card.through(round)
 }
 
-// Says that the rules allow leaving out every game that the player played after this round.
+// Says that the rules allow leaving out every game that the player has after this round, whether
+// it was played or is pending.
 pub spec fn Tournament.may_stop_after(
   self,
   omissions: Omissions,
@@ -145,9 +146,10 @@ pub spec fn Tournament.may_stop_after(
   round: Int,
 ) -> Bool {
   if @scorecard(number) is some(card) {
-    every game in card.event.played_games() {
-      game.round <= round or omissions.later_rounds or (omissions.wins and game.outcome == :win)
-    }
+    (card.pending is none or @last_round <= round or omissions.later_rounds)
+      and every game in card.event.played_games() {
+        game.round <= round or omissions.later_rounds or (omissions.wins and game.outcome == :win)
+      }
   }
 }
 
@@ -171,10 +173,15 @@ pub proof fn last_round_drops_nothing(tournament: Tournament, number: StartNumbe
   }
 }
 
-fn Scorecard.first_unomittable_game(self, omissions: Omissions, after: Int) -> Game? {
+fn Scorecard.first_unomittable_round(self, omissions: Omissions, after: Int) -> Int? {
   if omissions.later_rounds { return none }
-  @event.played_games()
-    .first_where(game => game.round > after and not omissions.may_omit_singly(game))
+  for game in @event.played_games() {
+    if game.round > after and not omissions.may_omit_singly(game) { return game.round }
+  }
+
+  // A pending game may yet be lost.
+  next = @event.rounds.size + 1
+  if @pending is not none and next > after { next } else { none }
 }
 
 // Says that the round is what the player's line gives.

@@ -163,8 +163,18 @@ test "a later game is left out only if the rules allow it" {
   expect card_through(fjord_masters, 4, 8, neither) fails :would_leave_out(4, 9)
 }
 
-test "a later round that wasn't played needs no permission to be dropped" {
-  report = with_results(fjord_masters, 9, each([(5, " "), (6, " ")], [(5, "-"), (6, "+")]))
+test "a later game that's pending is left out just where a loss would be" {
+  report = with_results(fjord_masters, 9, each([(5, " "), (6, " ")], [(5, "0"), (6, "1")]))
+  wins = each(true, false)
+  expect card_through(report, 4, 8, samples.eight_game_rules_json(wins))?.event == solberg(8)
+
+  strict = samples.eight_game_rules_json(wins, later_rounds: false)
+  expect card_through(report, 4, 8, strict) fails :would_leave_out(4, 9)
+  expect card_through(report, 4, 6, strict) fails :would_leave_out(4, 7)
+}
+
+test "a later forfeit needs no permission to be dropped, even while others' games are pending" {
+  report = with_results(each("{fjord_masters}", before_last_round()), 9, [(5, "-"), (6, "+")])
   strict = samples.eight_game_rules_json(wins: false, later_rounds: false)
   expect card_through(report, 4, 8, strict) == Scorecard { event: solberg(8), pending: none }
 }
