@@ -99,3 +99,18 @@ test "each norm's own rules say what it may leave out" {
     9,
   )
 }
+
+fn listed_by_both(one: Str, other: Str) -> List<Text> {
+  all_rules = RuleBook.parse(one).all_rules() + RuleBook.parse(other).all_rules()
+  find_norms_through(all_rules, Tournament.parse(fjord_masters), 8).map(found => brief(found))
+}
+
+test "a norm doesn't answer to another rule book's norm of the same name" {
+  loose = eight_game_rules_json()
+  strict = rules_json.utf8_lossy().replace(`"later_rounds": true`, `"later_rounds": false`)
+  expect listed_by_both(loose, strict) == ["7 IM 2514", "8 WGM 2416", "8 WIM 2397"]
+  expect listed_by_both(strict, loose) == listed_by_both(loose, strict)
+
+  refused_alone = eight_game_rules_json(wins: false, later_rounds: false)
+  expect listed_by_both(loose, refused_alone) fails :would_leave_out(7, 9)
+}
