@@ -40,11 +40,12 @@ pub fn find_norms_through(all_rules: [Rules], tournament: Tournament, round: Int
     1 <= round <= tournament.last_round and result == list_norms(all_rules, tournament, Size(round))
   }
 
+  // Each norm answers to its own rules, whatever else is judged with it.
   claim if 1 <= round <= tournament.last_round {
-    succeeds == every finding in list_norms(all_rules, tournament, Size(round)) {
-      every rules in all_rules {
-        if rules.norm.name == finding.norm {
-          tournament.may_stop_after(rules.general.omissions, finding.number, round)
+    succeeds == every rules in all_rules {
+      every number, _ in tournament.players {
+        if find_norm(rules, tournament, number, Size(round)) is not none {
+          tournament.may_stop_after(rules.general.omissions, number, round)
         }
       }
     }
@@ -72,7 +73,8 @@ pub fn find_norms_through(all_rules: [Rules], tournament: Tournament, round: Int
     every finding in result {
       if finding.standing is :made(set) and tournament.scorecard(finding.number) is some(whole) {
         any rules in all_rules {
-          rules.norm.name == finding.norm and earns_norm(rules, whole.event, set.games)
+          find_norm(rules, tournament, finding.number, Size(round)) == finding
+            and earns_norm(rules, whole.event, set.games)
         }
       }
     }
@@ -85,9 +87,10 @@ pub fn find_norms_through(all_rules: [Rules], tournament: Tournament, round: Int
           and tournament.scorecard(finding.number) is some(whole)
           and whole.pending is some(opponent) {
         any rules in all_rules {
-          rules.norm.name == finding.norm and every outcome: Outcome {
-            earns_norm(rules, whole.event.followed_by(outcome, opponent), set.games)
-          }
+          find_norm(rules, tournament, finding.number, Size(round)) == finding
+            and every outcome: Outcome {
+              earns_norm(rules, whole.event.followed_by(outcome, opponent), set.games)
+            }
         }
       }
     }
@@ -113,6 +116,14 @@ pub fn find_norms_through(all_rules: [Rules], tournament: Tournament, round: Int
   }
 
   found
+}
+
+// Several norms that are judged together are refused just when one of them alone would be.
+pub proof fn together_is_as_alone(all_rules: [Rules], tournament: Tournament, round: Int) {
+  require not all_rules.is_empty()
+
+  claim (find_norms_through(all_rules, tournament, round) succeeds)
+    == every rules in all_rules { find_norms_through([rules], tournament, round) succeeds }
 }
 
 // A norm on the rounds up to this one is a norm on the whole event, if the rest may be left out.

@@ -99,7 +99,7 @@ fn write_report(edit rng: Rng, field: [Entrant]) -> Text {
 fn random_book(edit rng: Rng) -> List<Rules> {
   titles: List<List<Title>> = [[], [], [:gm], [:im, :wgm, :cm]]
   var book = List<Rules>()
-  for name in ["B", "A"] {
+  for name in ["B", pick(edit rng, ["A", "B"])] {  // Norms from two books may share a name.
     var rules = model.rematch_rules(edit rng)
     rules.norm.name = name
     rules.norm.women_only = rng.below(4) == 0
