@@ -29,6 +29,7 @@
 16. No answer comes from a report that has `1`, `=` or `0` with an opponent but no color, or with a
     color but no opponent.
 17. A norm that's listed as made stays a norm, however a pending game ends.
+18. Several norms that are judged together are refused only if one of them alone would be.
 
 ## Other rules
 - The rules can permit two kinds of omission, alone or combined: any games that the player won, and

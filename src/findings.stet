@@ -23,12 +23,19 @@ pub data Prospect {
   must_be_played: Bool,  // There's no norm without the game.
 }
 
+// A finding, with the rules that gave it. Its norm's name can't say which, since two rule books may
+// share one.
+data Entry { rules: Rules, finding: Finding }
+
 // The list goes by start number, and then in the order of `all_rules`.
 pub fn find_norms(all_rules: [Rules], tournament: Tournament) -> List<Finding> {
   claim terminates
-  claim result == list_norms(all_rules, tournament, tournament.last_round)  // So its claims hold.
 
-  list_norms(all_rules, tournament, tournament.last_round)
+  // So the claims of list_norms hold.
+  claim result
+    == list_norms(all_rules, tournament, tournament.last_round).map(entry => entry.finding)
+
+  list_norms(all_rules, tournament, tournament.last_round).map(entry => entry.finding)
 }
 
 // Judges each player on their rounds from 1 to `round`. It fails if a norm that it would list
@@ -37,7 +44,8 @@ pub fn find_norms_through(all_rules: [Rules], tournament: Tournament, round: Int
     fails RoundError {
   claim terminates
   claim if succeeds {
-    1 <= round <= tournament.last_round and result == list_norms(all_rules, tournament, Size(round))
+    1 <= round <= tournament.last_round
+      and result == list_norms(all_rules, tournament, Size(round)).map(entry => entry.finding)
   }
 
   // Each norm answers to its own rules, whatever else is judged with it.
@@ -97,25 +105,21 @@ pub fn find_norms_through(all_rules: [Rules], tournament: Tournament, round: Int
   }
 
   tournament.check_has_round(round)
-  found = list_norms(all_rules, tournament, Size(round))
-  for finding in found {
-    its_rules = all_rules.filter(rules => rules.norm.name == finding.norm)
-    _ = tournament.scorecard_through(its_rules, finding.number, round)
+  entries = list_norms(all_rules, tournament, Size(round))
+  for entry in entries {
+    _ = tournament.scorecard_through([entry.rules], entry.finding.number, round)
   }
 
-  prove every finding in found {
-    every rules in all_rules {
-      if find_norm(rules, tournament, finding.number, Size(round)) == finding
-          and finding.standing is :made(set)
-          and tournament.scorecard(finding.number) is some(whole) {
-        earns_norm(rules, whole.event, set.games)
-      }
+  prove every entry in entries {
+    if entry.finding.standing is :made(set)
+        and tournament.scorecard(entry.finding.number) is some(whole) {
+      earns_norm(entry.rules, whole.event, set.games)
     }
   } by {
-    early_norm_stands(rules, tournament, finding, Size(round))
+    early_norm_stands(entry.rules, tournament, entry.finding, Size(round))
   }
 
-  found
+  entries.map(entry => entry.finding)
 }
 
 // Several norms that are judged together are refused just when one of them alone would be.
@@ -143,39 +147,43 @@ proof fn early_norm_stands(rules: Rules, tournament: Tournament, finding: Findin
   }
 }
 
-fn list_norms(all_rules: [Rules], tournament: Tournament, round: Size) -> List<Finding> {
+fn list_norms(all_rules: [Rules], tournament: Tournament, round: Size) -> List<Entry> {
   claim terminates
 
   // No norm is invented.
-  claim every finding in result {
-    any rules in all_rules {
-      find_norm(rules, tournament, finding.number, round) == finding
-    }
+  claim every entry in result {
+    all_rules.has(entry.rules)
+      and find_norm(entry.rules, tournament, entry.finding.number, round) == entry.finding
   }
 
   // No player and no norm is overlooked.
   claim every number, _ in tournament.players {
     every rules in all_rules {
-      if find_norm(rules, tournament, number, round) is some(finding) { result.has(finding) }
+      if find_norm(rules, tournament, number, round) is some(finding) {
+        result.has(Entry { rules, finding })
+      }
     }
   }
 
   numbers = tournament.players.keys().sorted()
-  var found = List<Finding>()
+  var found = List<Entry>()
   for at, number in numbers {
-    invariant every finding in found {
-      any rules in all_rules {
-        find_norm(rules, tournament, finding.number, round) == finding
-      }
+    invariant every entry in found {
+      all_rules.has(entry.rules)
+        and find_norm(entry.rules, tournament, entry.finding.number, round) == entry.finding
     }
 
     invariant every done in numbers[..at] {
       every rules in all_rules {
-        if find_norm(rules, tournament, done, round) is some(finding) { found.has(finding) }
+        if find_norm(rules, tournament, done, round) is some(finding) {
+          found.has(Entry { rules, finding })
+        }
       }
     }
 
-    found.append(all_rules.filter_map(rules => find_norm(rules, tournament, number, round)))
+    found.append(all_rules.filter_map(rules => {
+      find_norm(rules, tournament, number, round).map(finding => Entry { rules, finding })
+    }))
   }
 
   found
