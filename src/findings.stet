@@ -1,6 +1,6 @@
 // Finds every norm in a tournament that's made, or that a pending game can bring.
 import ./assessments { Assessment }
-import ./events { Federation, Game, Opponent, Outcome }
+import ./events { Event, Federation, Game, Opponent, Outcome }
 import ./last_round
 import ./rules { Norm, Rules }
 import ./tournaments { RoundError, Scorecard, Tournament }
@@ -50,13 +50,7 @@ pub fn find_norms_through(all_rules: [Rules], tournament: Tournament, round: Int
 
   // Each norm answers to its own rules, whatever else is judged with it.
   claim if 1 <= round <= tournament.last_round {
-    succeeds == every rules in all_rules {
-      every number, _ in tournament.players {
-        if find_norm(rules, tournament, number, Size(round)) is not none {
-          tournament.may_stop_after(rules.general.omissions, number, round)
-        }
-      }
-    }
+    succeeds == every rules in all_rules { may_all_stop_after(rules, tournament, Size(round)) }
   }
 
   // The last round is never refused, and changes nothing.
@@ -106,7 +100,11 @@ pub fn find_norms_through(all_rules: [Rules], tournament: Tournament, round: Int
 
   tournament.check_has_round(round)
   entries = list_norms(all_rules, tournament, Size(round))
-  for entry in entries {
+  for at, entry in entries {
+    invariant every done in entries[..at] {
+      tournament.may_stop_after(done.rules.general.omissions, done.finding.number, round)
+    }
+
     _ = tournament.scorecard_through([entry.rules], entry.finding.number, round)
   }
 
@@ -114,6 +112,12 @@ pub fn find_norms_through(all_rules: [Rules], tournament: Tournament, round: Int
     if entry.finding.standing is :made(set)
         and tournament.scorecard(entry.finding.number) is some(whole) {
       earns_norm(entry.rules, whole.event, set.games)
+        and (every game in set.games { game.round <= round and whole.event.has_played(game) })
+        and if whole.pending is some(opponent) {
+          every outcome: Outcome {
+            earns_norm(entry.rules, whole.event.followed_by(outcome, opponent), set.games)
+          }
+        }
     }
   } by {
     early_norm_stands(entry.rules, tournament, entry.finding, Size(round))
@@ -122,12 +126,26 @@ pub fn find_norms_through(all_rules: [Rules], tournament: Tournament, round: Int
   entries.map(entry => entry.finding)
 }
 
-// Several norms that are judged together are refused just when one of them alone would be.
-pub proof fn together_is_as_alone(all_rules: [Rules], tournament: Tournament, round: Int) {
-  require not all_rules.is_empty()
+// Says that everyone who has this norm through the round may leave out their later games.
+spec fn may_all_stop_after(rules: Rules, tournament: Tournament, round: Size) -> Bool {
+  every number, _ in tournament.players {
+    if find_norm(rules, tournament, number, round) is not none {
+      tournament.may_stop_after(rules.general.omissions, number, round)
+    }
+  }
+}
 
-  claim (find_norms_through(all_rules, tournament, round) succeeds)
-    == every rules in all_rules { find_norms_through([rules], tournament, round) succeeds }
+// Several norms that are judged together are refused just when one of them alone would be.
+pub proof fn together_is_as_alone(all_rules: [Rules], tournament: Tournament, round: Size) {
+  spec culprit = all_rules.first_where(rules => not may_all_stop_after(rules, tournament, round))
+
+  require 1 <= round <= tournament.last_round  // Any other round is refused, whatever the norms.
+
+  claim if find_norms_through(all_rules, tournament, round) succeeds {
+    every rules in all_rules { find_norms_through([rules], tournament, round) succeeds }
+  } else {
+    culprit is some(rules) and find_norms_through([rules], tournament, round) fails
+  }
 }
 
 // A norm on the rounds up to this one is a norm on the whole event, if the rest may be left out.
@@ -137,12 +155,36 @@ proof fn early_norm_stands(rules: Rules, tournament: Tournament, finding: Findin
       and finding.standing is :made(set)
       and tournament.scorecard(finding.number) is some(whole) {
     earns_norm(rules, whole.event, set.games)
+      and (every game in set.games { game.round <= round and whole.event.has_played(game) })
+      and if whole.pending is some(opponent) {
+        every outcome: Outcome {
+          earns_norm(rules, whole.event.followed_by(outcome, opponent), set.games)
+        }
+      }
   }
 
   if tournament.scorecard(finding.number) is some(whole) {
     prove every game: Game {
       whole.through(round).event.has_played(game)
         == (whole.event.has_played(game) and game.round <= round)
+    }
+
+    if finding.standing is :made(set) and whole.pending is some(opponent) {
+      later_game_spoils_nothing(rules, whole.event, set.games, opponent)
+    }
+  }
+}
+
+proof fn later_game_spoils_nothing(rules: Rules, event: Event, games: [Game], opponent: Opponent) {
+  claim every outcome: Outcome {
+    if rules.general.omissions.later_rounds and earns_norm(rules, event, games) {
+      earns_norm(rules, event.followed_by(outcome, opponent), games)
+    }
+  } by {
+    prove every game in games {
+      if event.has_played(game) {
+        event.followed_by(outcome, opponent).played_games().has(game)
+      }
     }
   }
 }
