@@ -5,6 +5,9 @@
    begins with three digits, so the ticket's rule ignores it. If a report is wrapped so that every
    piece is like that, it reads as a shorter event. That takes start numbers that are padded with
    zeros, or are all 100 or more.
+2. **Should a title have to end in column 13?** There's no gap between the sex and the title. So a
+   `WGM` that's one column to the left is read as a woman who is a GM, which can bring her
+   opponents a norm. It's accepted, since the ticket names only the gaps.
 
 ## Rules that must always hold
 1. A norm is certified only if every condition holds on one and the same set of games.
@@ -68,7 +71,6 @@
   Its titles, federations and results are in capitals, and a name may be blank.
 - In a report's column 10, `w` or `f` is a woman, and `m` or a blank isn't, and the capitals mean
   the same. Anything else is a bad value, and so is a blank federation.
-- A bad value or a disagreement refuses a report even in a round that's dropped, or that's after
-  `--through`.
+- A fault in a round refuses a report even if that round is dropped, or is after `--through`.
 - `--through` counts rounds as the report numbers them, even one in which nobody has an opponent.
 - A game that a report writes as a bye against an opponent is shown as a bye, with that opponent.

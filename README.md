@@ -23,7 +23,8 @@ takes the rounds so far, and ends like this:
       not played  no norm: on 9 games, performance 43 short
 
 If the last opponent was met before, give their `--name` as the event spells it. Without it, they're
-taken to be a new person.
+taken to be a new person. **`--name` doesn't bring that opponent's rating or titles with it,** so
+give `--rating` and `--title` too.
 
 `tournament` lists each eligible player's norms, by start number and then in the rules' order. A
 player whose last game is pending is listed for each norm that some result brings:
@@ -52,6 +53,8 @@ option that's given twice is refused, even with the same value.
 ## The files
 
 The event and the rules are JSON. An unknown name or a value out of range is refused.
+**Federation codes aren't checked against a list,** in any file or option. Any three capitals pass,
+so a slip such as `NRO` for `NOR` makes another federation, and can bring a norm.
 
 **The event** ([example](examples/event.json)) lists every round, in order from 1. A `result` is
 `win`, `draw`, `loss`, `forfeit_win`, `forfeit_loss` or `bye`. An opponent has a three-letter
@@ -108,9 +111,10 @@ wrapped, as by mail, is noticed. Columns count characters from 1, and only these
 | 97 | Its color: `w` or `b`, or their capitals. Anything else is no color |
 | 99 | Its result. Each later round is ten columns on |
 
-So that a value that's one column off isn't misread, a player's line may have only a space in columns
+To catch a value that's one column off, a player's line may have nothing but a space in columns
 4, 9, 14, 48, 53 and 57, and in each round's gaps: 90, 91, 96 and 98 for round 1. Anything else
-there refuses the report, and the column is named. Columns past a line's end are blank.
+there refuses the report, and the column is named. Columns past a line's end are blank. There's no
+gap before the title, so a `WGM` that's one column to the left is still read as a woman who is a GM.
 
 The results `1`, `=` and `0` were played, `+` and `-` are forfeits, and `W`, `D`, `L`, `H`, `F`, `U`
 and `Z` count as byes. The last round is the latest in which anyone has an opponent. A blank result
@@ -149,7 +153,8 @@ pub fn hopefuls(rules_json: Str, report: [u8]) -> List<Text> {
 
 For `--through`, call `norms.find_norms_through(all_rules, tournament, round)`, or for one player,
 `tournament.scorecard_through(all_rules, number, round)`. Each fails with a `RoundError` if the round
-is refused.
+is refused. `all_rules` may come from several rule books, and each listed norm answers to its own
+rules alone.
 
 The search doesn't try each combination of wins, but its time still grows steeply. Judging one norm
 took milliseconds for 13 rounds, and in the slowest events that were tried, 0.2 seconds for 30, 6
@@ -187,8 +192,9 @@ one. Against that definition, for any rules and any event, it's **proved** of th
 
 Of a tournament, from its players' lines as they were read, it's **proved** that:
 
-- A report is accepted only if no start number is repeated, each two opponents' lines agree about
-  their game, and only the last round is pending. That every good report is accepted is only tested.
+- A report is accepted only if someone has an opponent, no start number is repeated, each two
+  opponents' lines agree about their game, and only the last round is pending. That every good
+  report is accepted is only tested.
 - A player's rounds are those on their line, up to the last round. Each opponent has the rating,
   title and federation on their own line, and two start numbers are never taken for one person.
 - The list has a norm for a player just when they're eligible and those rounds earn it, or, if their
@@ -198,13 +204,11 @@ Of a tournament, from its players' lines as they were read, it's **proved** that
   `1`, `=` or `0` against an opponent is read as played.
 - Judging through a round drops the later rounds, and changes nothing else. No later game counts or
   is awaited. Through the last round, the answer is that of the whole report.
-- A norm that's listed as made through a round is also one that the rules permit on all of that
-  player's finished rounds. **A later game that's still pending can take it away,** unless the rules
-  allow leaving out `later_rounds`.
-- A round is refused if the report doesn't have it, or if stopping there leaves out a played game
-  against the rules, for a listed norm or for the one player who's asked for. No other round is
-  refused, so long as the norms have different names, as they do in one rules file. If you pass two
-  norms of the same name, either one's rules can refuse the round for both.
+- A norm that's listed as made through a round is also one that its rules permit on all of that
+  player's finished rounds. It stays one if a later game that's pending is won, drawn or lost.
+- A round is refused if the report doesn't have it, or if stopping there leaves out a played or
+  pending game against the rules, for a listed norm or for the one player who's asked for. No other
+  round is refused. So several norms are refused together just when one of them alone would be.
 - Making the list never goes on forever.
 
 **Where the proofs stop.** They begin at the rules, the event and the lines as they were read, and
@@ -218,6 +222,7 @@ the "not played" row.
 
 - Reading the files and the options. That includes finding a report's players, and the values in
   their columns, such as who is a woman and which result belongs to which round.
+- Refusing a wrapped line, a value that's one column off, or a half-written game.
 - That every norm in the rules is judged if none is named (`all_rules`), and that `--player` hands
   the player's rounds to `check` or `last-round`.
 - The order of a tournament's list, and that nothing is in it twice.

@@ -88,7 +88,8 @@ pub fn find_norms(all_rules: [Rules], tournament: Tournament) -> List<Finding> {
 }
 
 // Gives that list with each player judged on their rounds from 1 to `round`. It fails if there's no
-// such round, or if a norm in the list would leave out a later game against its rules.
+// such round, or if a norm in the list would leave out a later game, played or pending, against its
+// own rules.
 pub fn find_norms_through(all_rules: [Rules], tournament: Tournament, round: Int) -> List<Finding>
     fails RoundError {
   claim terminates
