@@ -114,3 +114,8 @@ test "a norm doesn't answer to another rule book's norm of the same name" {
   refused_alone = eight_game_rules_json(wins: false, later_rounds: false)
   expect listed_by_both(loose, refused_alone) fails :would_leave_out(7, 9)
 }
+
+test "rules that are given twice are listed twice, by start number and then in their order" {
+  expect listed_by_both(eight_game_rules_json(), eight_game_rules_json())
+    == ["7 IM 2514", "7 IM 2514", "8 WGM 2416", "8 WIM 2397", "8 WGM 2416", "8 WIM 2397"]
+}

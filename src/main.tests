@@ -25,6 +25,12 @@ fn headings(result: CommandResult) -> List<Text> {
     .map(line => "{line}")
 }
 
+// Dahl is the only FM in the example events.
+fn with_dahl_from(event: Str, federation: Str) -> Text {
+  dahl = `["FM"], "federation": "NOR"`
+  event.replace(dahl, dahl.replace("NOR", federation))
+}
+
 test "check certifies a norm, and shows the games that it rests on" with scenarios {
   expected = """
     Ada Solberg (NOR)
@@ -71,6 +77,28 @@ test "check judges every norm, and exits with 1 only if none is made" with scena
       "WIM norm: made",
     ]
     expect run_command("check rules ten-rounds --norm GM").exit_code == 1
+  })
+}
+
+test "a flag that isn't foreign is still capped as one federation" with scenarios {
+  var event = "{ten_rounds_file}"
+  for code in ["BUL", "SWE", "HUN", "DEN", "IND", "FIN"] { event = event.replace(code, "FID") }
+  with_tool(() => {
+    write_file("event", with_dahl_from(event, "FID"))
+    result = unpadded(run_command("check rules event --norm GM"))
+    expect result.exit_code == 1 and has_rows(result, [
+      "foreign federations 0 at least 2 2 short",
+      "from one federation 7 at most 6 1 too many",
+    ])
+  })
+}
+
+test "a mistyped federation counts as another one" with scenarios {
+  with_tool(() => {
+    write_file("event", with_dahl_from(event_file, "NRO"))
+    result = unpadded(run_command("check rules event --norm GM"))
+    expect result.exit_code == 0
+    expect has_rows(result, ["foreign federations 8 at least 2", "from own federation 1 at most 5"])
   })
 }
 
@@ -337,6 +365,19 @@ test "a quota that nobody fills twice has no row for its people" with scenarios 
   })
 }
 
+test "only one game's rating is raised, even if that opponent is met twice" with scenarios {
+  lines: List<Str> = ["win 1890 NOR: Lind", "win 1890 NOR: Lind", "draw 2562 BUL GM: Petrov"]
+  with_tool(() => {
+    result = run_on(lines, "check")
+    expect result.exit_code == 1 and result.stdout.count("rating raised") == 1
+    expect has_rows(result, [
+      "rating raised: round 1, from 1890 to 2200",
+      "average rating 2217 at least 2380 163 short",
+      "performance 2490 at least 2600 110 short",
+    ])
+  })
+}
+
 const against_german_gm = "--norm GM --federation GER --rating 2600 --title GM"
 
 test "a last round against a GM who was met before brings no new one" with scenarios {
@@ -346,6 +387,16 @@ test "a last round against a GM who was met before brings no new one" with scena
       "Proposed for round 11: 2600 GER GM Weber",
       "GM norm: no result is enough",
       "win no norm: on 11 games, different senior title holders 1 short",
+    ])
+  })
+}
+
+test "--name doesn't bring that opponent's rating or titles with it" with scenarios {
+  with_tool(() => {
+    result = run_command("last-round rules ten-rounds --norm GM --federation IND --name Rao")
+    expect result.exit_code == 1 and has_rows(result, [
+      "Proposed for round 11: unrated IND Rao",
+      "GM norm: no result is enough",
     ])
   })
 }
@@ -539,6 +590,19 @@ test "--player exits with 1 if there's no norm, and none within reach" with scen
   })
 }
 
+test "--player shows an unplayed game as a bye, with its opponent" with scenarios {
+  report = with_results(fjord_masters, 4, [(5, "W"), (11, "L")])
+  with_tool(() => {
+    result = unpadded(run_tournament(report, "--player 4 --norm GM"))
+    expect result.exit_code == 1 and not result.stdout.contains("rating raised")
+    expect has_rows(result, [
+      "4 bye unrated NOR 10 Haugen, Tor",
+      "games 8 at least 9 1 short",
+      "performance 2617 at least 2600",
+    ])
+  })
+}
+
 test "--player doesn't ask who a norm is for" with scenarios {
   with_tool(() => {
     result = unpadded(run_tournament(fjord_masters, "--player 4 --norm WGM"))
@@ -643,6 +707,25 @@ test "--through certifies nothing that leaves out a game against the rules" with
   })
 }
 
+test "a later game refuses --player even with no norm, but not the list" with scenarios {
+  reason = "the rules don't allow player 7's game in round 9 to be left out"
+  with_tool(() => {
+    write_file("rules", eight_game_rules_json(later_rounds: false))
+    expect run_tournament(fjord_masters, "--through 8 --norm GM")
+      == CommandResult { ..listing([], 0, 0), exit_code: 1 }
+    expect run_tournament(fjord_masters, "--through 8 --norm GM --player 7")
+      == refusal("can't judge through round 8: {reason}")
+  })
+}
+
+test "a round that the report doesn't have is refused before a missing player" with scenarios {
+  with_tool(() => {
+    write_file("rules", eight_game_rules_json(later_rounds: false))
+    expect run_tournament(fjord_masters, "--through 10 --player 11")
+      == refusal("can't judge through round 10: the report has rounds 1 to 9")
+  })
+}
+
 test "--through calls no norm made that a pending game can take away" with scenarios {
   (option, number) = each(("", 7), ("--norm WGM", 8), ("--player 8", 8))
   reason = "the rules don't allow player {number}'s game in round 9 to be left out"
@@ -716,6 +799,14 @@ test "a value that's one column off is refused, with its line and column" with s
     (overwrite(overwrite(fjord_masters, 5, 179, " 1"), 6, 179, " 0"), 5, 180),
   )
   with_tool(() => expect_bad_report(report, "line {line}: column {column} must be a space"))
+}
+
+test "a WGM that's one column to the left is read as a woman who is a GM" with scenarios {
+  two_gms = overwrite(fjord_masters, 3, 11, " IM")
+  with_tool(() => {
+    expect run_tournament(two_gms) == listing(made_norms[1..], 3, 0)
+    expect run_tournament(overwrite(two_gms, 7, 10, "WGM ")) == listing(made_norms, 4, 0)
+  })
 }
 
 test "a game with no color is refused" with scenarios {
