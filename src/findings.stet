@@ -1,4 +1,6 @@
 // Finds every norm in a tournament that's made, or that a pending game can bring.
+part proofs/findings
+
 import ./assessments { Assessment }
 import ./events { Event, Federation, Game, Opponent, Outcome }
 import ./last_round
@@ -23,19 +25,14 @@ pub data Prospect {
   must_be_played: Bool,  // There's no norm without the game.
 }
 
-// A finding, with the rules that gave it. Its norm's name can't say which, since two rule books may
-// share one.
-data Entry { rules: Rules, finding: Finding }
-
 // The list goes by start number, and then in the order of `all_rules`.
 pub fn find_norms(all_rules: [Rules], tournament: Tournament) -> List<Finding> {
   claim terminates
+  claim is_exact_list(all_rules, tournament, tournament.last_round, result)
 
-  // So the claims of list_norms hold.
-  claim result
-    == list_norms(all_rules, tournament, tournament.last_round).map(entry => entry.finding)
-
-  list_norms(all_rules, tournament, tournament.last_round).map(entry => entry.finding)
+  find_norms_through(all_rules, tournament, tournament.last_round) catch _ {
+    panic("the last round is never refused")
+  }
 }
 
 // Judges each player on their rounds from 1 to `round`. It fails if a norm that it would list
@@ -45,7 +42,7 @@ pub fn find_norms_through(all_rules: [Rules], tournament: Tournament, round: Int
   claim terminates
   claim if succeeds {
     1 <= round <= tournament.last_round
-      and result == list_norms(all_rules, tournament, Size(round)).map(entry => entry.finding)
+      and is_exact_list(all_rules, tournament, Size(round), result)
   }
 
   // Each norm answers to its own rules, whatever else is judged with it.
@@ -53,182 +50,86 @@ pub fn find_norms_through(all_rules: [Rules], tournament: Tournament, round: Int
     succeeds == every rules in all_rules { may_all_stop_after(rules, tournament, Size(round)) }
   }
 
-  // The last round is never refused, and changes nothing.
-  claim if 1 <= round == tournament.last_round {
-    succeeds and result == find_norms(all_rules, tournament)
-  }
-
-  // No later game counts or is awaited.
-  claim if succeeds {
-    every finding in result {
-      match finding.standing {
-        :made(set) => every game in set.games {
-          game.round <= round and tournament.both_report_as_played(finding.number, game.round)
-        }
-        :awaiting(_) => round == tournament.last_round
-      }
-    }
-  }
-
-  // Stopping early gets nobody a norm that the rules would deny them on their whole event.
-  claim if succeeds {
-    every finding in result {
-      if finding.standing is :made(set) and tournament.scorecard(finding.number) is some(whole) {
-        any rules in all_rules {
-          find_norm(rules, tournament, finding.number, Size(round)) == finding
-            and earns_norm(rules, whole.event, set.games)
-        }
-      }
-    }
-  }
-
-  // Nor can a pending game take the norm away, however it ends.
-  claim if succeeds {
-    every finding in result {
-      if finding.standing is :made(set)
-          and tournament.scorecard(finding.number) is some(whole)
-          and whole.pending is some(opponent) {
-        any rules in all_rules {
-          find_norm(rules, tournament, finding.number, Size(round)) == finding
-            and every outcome: Outcome {
-              earns_norm(rules, whole.event.followed_by(outcome, opponent), set.games)
-            }
-        }
-      }
-    }
-  }
+  claim if round == tournament.last_round { succeeds }
 
   tournament.check_has_round(round)
-  entries = list_norms(all_rules, tournament, Size(round))
-  for at, entry in entries {
-    invariant every done in entries[..at] {
-      tournament.may_stop_after(done.rules.general.omissions, done.finding.number, round)
+  numbers = tournament.players.keys().sorted()
+  var found = List<Finding>()
+  for at, number in numbers {
+    invariant is_each_earned(all_rules, tournament, Size(round), found)
+    invariant every done in numbers[..at] {
+      is_fully_listed(all_rules, tournament, done, Size(round), found)
     }
 
-    _ = tournament.scorecard_through([entry.rules], entry.finding.number, round)
+    found.append(find_player_norms(all_rules, tournament, number, Size(round)))
   }
 
-  prove every entry in entries {
-    if entry.finding.standing is :made(set)
-        and tournament.scorecard(entry.finding.number) is some(whole) {
-      earns_norm(entry.rules, whole.event, set.games)
-        and (every game in set.games { game.round <= round and whole.event.has_played(game) })
-        and if whole.pending is some(opponent) {
-          every outcome: Outcome {
-            earns_norm(entry.rules, whole.event.followed_by(outcome, opponent), set.games)
-          }
-        }
+  found
+}
+
+// Only a norm that's found leaves any game out, so only its own rules can refuse the round.
+fn find_player_norms(
+  all_rules: [Rules],
+  tournament: Tournament,
+  number: StartNumber,
+  round: Size,
+) -> List<Finding> {
+  claim succeeds == every rules in all_rules {
+    if find_norm(rules, tournament, number, round) is not none {
+      tournament.may_stop_after(rules.general.omissions, number, round)
     }
-  } by {
-    early_norm_stands(entry.rules, tournament, entry.finding, Size(round))
   }
 
-  entries.map(entry => entry.finding)
+  claim if succeeds { is_each_earned(all_rules, tournament, round, result) }
+  claim if succeeds {
+    is_fully_listed(all_rules, tournament, number, round, result)
+  }
+
+  var found = List<Finding>()
+  for rules in all_rules {
+    finding = find_norm(rules, tournament, number, round) else continue
+    tournament.check_may_stop_after(rules.general.omissions, number, round)
+    found.push(finding)
+  }
+
+  found
+}
+
+// Says that no norm in the list is invented, and that no player and no norm is overlooked.
+spec fn is_exact_list(
+  all_rules: [Rules],
+  tournament: Tournament,
+  round: Size,
+  found: [Finding],
+) -> Bool {
+  is_each_earned(all_rules, tournament, round, found) and every number, _ in tournament.players {
+    every rules in all_rules {
+      if find_norm(rules, tournament, number, round) is some(finding) { found.has(finding) }
+    }
+  }
+}
+
+spec fn is_each_earned(
+  all_rules: [Rules],
+  tournament: Tournament,
+  round: Size,
+  found: [Finding],
+) -> Bool {
+  every finding in found {
+    any rules in all_rules {
+      find_norm(rules, tournament, finding.number, round) == finding
+    }
+  }
 }
 
 // Says that everyone who has this norm through the round may leave out their later games.
 spec fn may_all_stop_after(rules: Rules, tournament: Tournament, round: Size) -> Bool {
+  opaque
   every number, _ in tournament.players {
     if find_norm(rules, tournament, number, round) is not none {
       tournament.may_stop_after(rules.general.omissions, number, round)
     }
   }
-}
-
-// Several norms that are judged together are refused just when one of them alone would be.
-pub proof fn together_is_as_alone(all_rules: [Rules], tournament: Tournament, round: Size) {
-  spec culprit = all_rules.first_where(rules => not may_all_stop_after(rules, tournament, round))
-
-  require 1 <= round <= tournament.last_round  // Any other round is refused, whatever the norms.
-
-  claim if find_norms_through(all_rules, tournament, round) succeeds {
-    every rules in all_rules { find_norms_through([rules], tournament, round) succeeds }
-  } else {
-    culprit is some(rules) and find_norms_through([rules], tournament, round) fails
-  }
-}
-
-// A norm on the rounds up to this one is a norm on the whole event, if the rest may be left out.
-proof fn early_norm_stands(rules: Rules, tournament: Tournament, finding: Finding, round: Size) {
-  claim if find_norm(rules, tournament, finding.number, round) == finding
-      and tournament.may_stop_after(rules.general.omissions, finding.number, round)
-      and finding.standing is :made(set)
-      and tournament.scorecard(finding.number) is some(whole) {
-    earns_norm(rules, whole.event, set.games)
-      and (every game in set.games { game.round <= round and whole.event.has_played(game) })
-      and if whole.pending is some(opponent) {
-        every outcome: Outcome {
-          earns_norm(rules, whole.event.followed_by(outcome, opponent), set.games)
-        }
-      }
-  }
-
-  if tournament.scorecard(finding.number) is some(whole) {
-    prove every game: Game {
-      whole.through(round).event.has_played(game)
-        == (whole.event.has_played(game) and game.round <= round)
-    }
-
-    if finding.standing is :made(set) and whole.pending is some(opponent) {
-      later_game_spoils_nothing(rules, whole.event, set.games, opponent)
-    }
-  }
-}
-
-proof fn later_game_spoils_nothing(rules: Rules, event: Event, games: [Game], opponent: Opponent) {
-  claim every outcome: Outcome {
-    if rules.general.omissions.later_rounds and earns_norm(rules, event, games) {
-      earns_norm(rules, event.followed_by(outcome, opponent), games)
-    }
-  } by {
-    prove every game in games {
-      if event.has_played(game) {
-        event.followed_by(outcome, opponent).played_games().has(game)
-      }
-    }
-  }
-}
-
-fn list_norms(all_rules: [Rules], tournament: Tournament, round: Size) -> List<Entry> {
-  claim terminates
-
-  // No norm is invented.
-  claim every entry in result {
-    all_rules.has(entry.rules)
-      and find_norm(entry.rules, tournament, entry.finding.number, round) == entry.finding
-  }
-
-  // No player and no norm is overlooked.
-  claim every number, _ in tournament.players {
-    every rules in all_rules {
-      if find_norm(rules, tournament, number, round) is some(finding) {
-        result.has(Entry { rules, finding })
-      }
-    }
-  }
-
-  numbers = tournament.players.keys().sorted()
-  var found = List<Entry>()
-  for at, number in numbers {
-    invariant every entry in found {
-      all_rules.has(entry.rules)
-        and find_norm(entry.rules, tournament, entry.finding.number, round) == entry.finding
-    }
-
-    invariant every done in numbers[..at] {
-      every rules in all_rules {
-        if find_norm(rules, tournament, done, round) is some(finding) {
-          found.has(Entry { rules, finding })
-        }
-      }
-    }
-
-    found.append(all_rules.filter_map(rules => {
-      find_norm(rules, tournament, number, round).map(finding => Entry { rules, finding })
-    }))
-  }
-
-  found
 }
 
 fn find_norm(rules: Rules, tournament: Tournament, number: StartNumber, round: Size) -> Finding? {
@@ -302,5 +203,71 @@ pub proof fn unplayed_games_never_count(all_rules: [Rules], tournament: Tourname
     if finding.standing is :made(set) {
       every game in set.games { tournament.both_report_as_played(finding.number, game.round) }
     }
+  }
+}
+
+pub proof fn last_round_changes_nothing(all_rules: [Rules], tournament: Tournament) {
+  claim find_norms_through(all_rules, tournament, tournament.last_round)
+    == find_norms(all_rules, tournament)
+}
+
+pub proof fn no_later_game_counts_or_is_awaited(
+  all_rules: [Rules],
+  tournament: Tournament,
+  round: Size,
+) {
+  require find_norms_through(all_rules, tournament, round) succeeds
+
+  claim every finding in find_norms_through(all_rules, tournament, round) {
+    match finding.standing {
+      :made(set) => every game in set.games {
+        game.round <= round and tournament.both_report_as_played(finding.number, game.round)
+      }
+      :awaiting(_) => round == tournament.last_round
+    }
+  }
+}
+
+// Stopping early gets nobody a norm that its rules would deny them on their whole event. Nor can a
+// pending game take it away.
+pub proof fn made_norms_are_final(all_rules: [Rules], tournament: Tournament, round: Size) {
+  require find_norms_through(all_rules, tournament, round) succeeds
+
+  claim every finding in find_norms_through(all_rules, tournament, round) {
+    if finding.standing is :made(set) and tournament.scorecard(finding.number) is some(whole) {
+      any rules in all_rules {
+        find_norm(rules, tournament, finding.number, round) == finding
+          and earns_norm(rules, whole.event, set.games)
+          and if whole.pending is some(opponent) {
+            every outcome: Outcome {
+              earns_norm(rules, whole.event.followed_by(outcome, opponent), set.games)
+            }
+          }
+      }
+    }
+  } by {
+    if finding.standing is :made(set)
+        and tournament.scorecard(finding.number) is some(whole)
+        and all_rules.first_where(
+          rules => find_norm(rules, tournament, finding.number, round) == finding
+        ) is some(rules) {
+      early_norm_stands(rules, tournament, finding, round)
+      if whole.pending is some(opponent) {
+        later_game_spoils_nothing(rules, whole.event, set.games, opponent)
+      }
+    }
+  }
+}
+
+// Several norms that are judged together are refused just when one of them alone would be.
+pub proof fn together_is_as_alone(all_rules: [Rules], tournament: Tournament, round: Size) {
+  spec culprit = all_rules.first_where(rules => not may_all_stop_after(rules, tournament, round))
+
+  require 1 <= round <= tournament.last_round  // Any other round is refused, whatever the norms.
+
+  claim if find_norms_through(all_rules, tournament, round) succeeds {
+    every rules in all_rules { find_norms_through([rules], tournament, round) succeeds }
+  } else {
+    culprit is some(rules) and find_norms_through([rules], tournament, round) fails
   }
 }

@@ -129,12 +129,36 @@ pub fn Tournament.scorecard_through(
   @check_has_round(round)
   card = try @scorecard(number)
   for rules in all_rules {
-    if card.first_unomittable_round(rules.general.omissions, after: round) is some(later) {
-      fail :would_leave_out(number, later)
-    }
+    card.check_later_games(rules.general.omissions, number, round)
   }
 
   card.through(round)
+}
+
+internal fn Tournament.check_may_stop_after(
+  self,
+  omissions: Omissions,
+  number: StartNumber,
+  round: Int,
+) fails RoundError {
+  claim succeeds == @may_stop_after(omissions, number, round)
+
+  if @scorecard(number) is some(card) { card.check_later_games(omissions, number, round) }
+}
+
+// Fails with the first game after this round that the rules don't allow to be left out.
+fn Scorecard.check_later_games(self, omissions: Omissions, number: StartNumber, round: Int)
+    fails RoundError {
+  if omissions.later_rounds { return }
+  for game in @event.played_games() {
+    if game.round > round and not omissions.may_omit_singly(game) {
+      fail :would_leave_out(number, game.round)
+    }
+  }
+
+  // A pending game may yet be lost.
+  next = @event.rounds.size + 1
+  if @pending is not none and next > round { fail :would_leave_out(number, next) }
 }
 
 // Says that the rules allow leaving out every game that the player has after this round, whether
@@ -171,17 +195,6 @@ pub proof fn last_round_drops_nothing(tournament: Tournament, number: StartNumbe
   claim if tournament.scorecard(number) is some(card) {
     card.through(tournament.last_round) == card
   }
-}
-
-fn Scorecard.first_unomittable_round(self, omissions: Omissions, after: Int) -> Int? {
-  if omissions.later_rounds { return none }
-  for game in @event.played_games() {
-    if game.round > after and not omissions.may_omit_singly(game) { return game.round }
-  }
-
-  // A pending game may yet be lost.
-  next = @event.rounds.size + 1
-  if @pending is not none and next > after { next } else { none }
 }
 
 // Says that the round is what the player's line gives.
