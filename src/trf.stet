@@ -59,6 +59,17 @@ fn decode(source: [u8]) -> Text {
   if content.utf8() is some(text) { text } else { Text.from_latin1(content) }
 }
 
+// The rounds begin at this column, and follow one another to the line's end.
+const rounds_start = 90
+const round_width = 10
+
+// The columns of round 1's values. Its other columns are gaps, and each later round is the same.
+table RoundValue | first: Int | last: Int {
+  opponent       | 92         | 95
+  color          | 97         | 97
+  symbol         | 99         | 99
+}
+
 data Line { number: Int, chars: List<Char> }
 
 // Control characters count as blank, such as the Ctrl-Z that ends some files.
@@ -95,13 +106,15 @@ fn Line.player(self) -> Player {
 fn Line.check_gaps(self) {
   for at, char in @chars {
     column = at + 1
-    if is_gap(column) and char != ' ' { fail @refusal("column {column} must be a space") }
+    if char != ' ' and is_gap(column) { fail @refusal("column {column} must be a space") }
   }
 }
 
 fn is_gap(column: Int) -> Bool {
-  // The rounds begin at column 90, and take ten columns each.
-  if column < 90 { column is 4 | 9 | 14 | 48 | 53 | 57 } else { column % 10 is 0 | 1 | 6 | 8 }
+  if column < rounds_start { return column is 4 | 9 | 14 | 48 | 53 | 57 }
+
+  in_round_one = rounds_start + (column - rounds_start) % round_width
+  not RoundValue.all.any(value => value.first <= in_round_one <= value.last)
 }
 
 fn Line.is_woman(self) -> Bool {
@@ -119,40 +132,56 @@ fn Line.title(self) -> Title? {
   Title.read(text) else fail @refusal("there's no title {text}")
 }
 
+// A line has a round if it reaches the columns of that round's opponent.
 fn Line.pairings(self) -> List<Pairing> {
   var pairings = List<Pairing>()
-  for start in 92..=@chars.size by 10 {
+  for _ in RoundValue.opponent.first..=@chars.size by round_width {
     round = pairings.size + 1
-    opponent = StartNumber.of(@number_in(start, start + 3, "round {round}'s opponent"))
-    has_color = @columns(start + 5, start + 5).lower_ascii() is "w" | "b"
-    symbol = @columns(start + 7, start + 7)
-
-    // With just one of the two, the round could be either a game or a bye.
-    if symbol is "1" | "=" | "0" and has_color != (opponent is not none) {
-      half = if has_color { "a color but no opponent" } else { "an opponent but no color" }
-      fail @refusal("round {round} has a result of {symbol}, and {half}")
-    }
-
-    pairings.push(
-      read_pairing(opponent, symbol) else fail @refusal("round {round}'s result can't be {symbol}")
-    )
+    opponent = @opponent_in(round)
+    has_color = @value_in(round, :color) is "w" | "W" | "b" | "B"
+    pairings.push(@read_pairing(round, opponent, has_color, @value_in(round, :symbol)))
   }
 
   pairings
 }
 
-// Returns none if the symbol is neither a result nor blank.
-fn read_pairing(opponent: StartNumber?, symbol: Str) -> Pairing? {
-  // Only these three results, against an opponent, are games that were played.
-  claim (result is some(:finished(_, :win))) == (opponent is not none and symbol == "1")
-  claim (result is some(:finished(_, :draw))) == (opponent is not none and symbol == "=")
-  claim (result is some(:finished(_, :loss))) == (opponent is not none and symbol == "0")
+fn Line.opponent_in(self, round: Int) -> StartNumber? {
+  text = @value_in(round, :opponent)
+  StartNumber.of(read_number(text) else fail @refusal("round {round}'s opponent can't be {text}"))
+}
+
+fn Line.value_in(self, round: Int, value: RoundValue) -> Text {
+  shift = (round - 1) * round_width
+  @columns(value.first + shift, value.last + shift)
+}
+
+// Decides what a round's three values mean together.
+fn Line.read_pairing(
+  self,
+  round: Int,
+  opponent: StartNumber?,
+  has_color: Bool,
+  symbol: Str,
+) -> Pairing {
+  spec has_both = opponent is not none and has_color
+
+  // Only these three results, with an opponent and a color, are games that were played.
+  claim (succeeds and result is :finished(_, :win)) == (has_both and symbol == "1")
+  claim (succeeds and result is :finished(_, :draw)) == (has_both and symbol == "=")
+  claim (succeeds and result is :finished(_, :loss)) == (has_both and symbol == "0")
 
   if symbol.is_empty() {
     return if opponent is some(number) { :pending(number) } else { :unpaired }
   }
 
-  ending = try read_result(symbol)
+  ending = read_result(symbol) else fail @refusal("round {round}'s result can't be {symbol}")
+
+  // With just one of the two, the round could be either a game or a bye.
+  if ending.outcome is not none and has_color != (opponent is not none) {
+    half = if has_color { "a color but no opponent" } else { "an opponent but no color" }
+    fail @refusal("round {round} has a result of {symbol}, and {half}")
+  }
+
   if opponent is some(number) { :finished(number, ending) } else { :unpaired }
 }
 
@@ -168,11 +197,14 @@ fn read_result(symbol: Str) -> RoundResult? {
   }
 }
 
-// The format writes a missing number either as 0 or as a blank, so both give 0.
 fn Line.number_in(self, first: Int, last: Int, what: Str) -> Int {
   text = @columns(first, last)
-  if text.is_empty() { return 0 }
-  text.parse_digits(10) else fail @refusal("{what} can't be {text}")
+  read_number(text) else fail @refusal("{what} can't be {text}")
+}
+
+// The format writes a missing number either as 0 or as a blank, so both give 0.
+fn read_number(text: Str) -> Int? {
+  if text.is_empty() { 0 } else { text.parse_digits(10) }
 }
 
 // Columns count characters from 1, and are blank past the line's end.
