@@ -12,7 +12,7 @@ import ./src/tournaments
 import ./src/trf
 import ./src/verdicts
 
-// The player's tournament.
+// One player's rounds.
 pub type Event = events.Event
 pub type Rounds = events.Rounds
 pub type Round = events.Round

@@ -1,4 +1,4 @@
-// One player's tournament, as the officer reports it, and the games in it that were really played.
+// One player's rounds, as the officer gives them, and the games among them that were really played.
 import json { Json }
 
 pub table Title | text: Str {

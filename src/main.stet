@@ -5,7 +5,7 @@ import system
 import ./events { Event, Federation, Opponent, Rating, Title }
 import ./findings
 import ./last_round
-import ./reports
+import ./wording
 import ./rules { RuleBook, Rules }
 import ./tournaments { RoundError, Tournament }
 import ./trf { StartNumber }
@@ -85,22 +85,22 @@ fn Proposal.opponent(self) -> Opponent {
 }
 
 fn check(all_rules: [Rules], event: Event) -> Answer {
-  var answer = Answer { text: reports.event_report(event), has_norm: false }
+  var answer = Answer { text: wording.event_text(event), has_norm: false }
   for rules in all_rules {
     verdict = verdicts.decide(rules, event)
-    answer.text.add("\n" + reports.verdict_report(rules.norm, event, verdict))
+    answer.text.add("\n" + wording.verdict_text(rules.norm, event, verdict))
     if verdict.is_norm() { answer.has_norm = true }
   }
 
   answer
 }
 
-fn preview(all_rules: [Rules], event: Event, opponent: Opponent) -> Answer {
-  var answer = Answer { text: reports.event_report(event), has_norm: false }
-  answer.text.add(reports.proposal_report(event, opponent))
+fn judge_last_round(all_rules: [Rules], event: Event, opponent: Opponent) -> Answer {
+  var answer = Answer { text: wording.event_text(event), has_norm: false }
+  answer.text.add(wording.proposal_text(event, opponent))
   for rules in all_rules {
     outlook = last_round.outlook(rules, event, opponent)
-    answer.text.add("\n" + reports.outlook_report(rules.norm, outlook))
+    answer.text.add("\n" + wording.outlook_text(rules.norm, outlook))
     if outlook.needed() is not none { answer.has_norm = true }
   }
 
@@ -114,10 +114,7 @@ fn list(all_rules: [Rules], tournament: Tournament, through: Int?) -> Answer {
     findings.find_norms(all_rules, tournament)
   }
 
-  Answer {
-    text: reports.list_report(tournament.players.size, found),
-    has_norm: not found.is_empty(),
-  }
+  Answer { text: wording.list_text(tournament.players.size, found), has_norm: not found.is_empty() }
 }
 
 fn judge_player(
@@ -134,7 +131,7 @@ fn judge_player(
 
   card = found else fail BadInput { message: "the report has no player {number}" }
   opponent = card.pending else return check(all_rules, card.event)
-  preview(all_rules, card.event, opponent)
+  judge_last_round(all_rules, card.event, opponent)
 }
 
 fn bad_round(round: Int, error: RoundError) -> BadInput {
@@ -144,8 +141,11 @@ fn bad_round(round: Int, error: RoundError) -> BadInput {
 fn run(command: Command) -> Answer {
   match command {
     :check(inputs) => check(read_rules(inputs.rules, inputs.norm), read_event(inputs))
-    :last_round(inputs, proposal) =>
-      preview(read_rules(inputs.rules, inputs.norm), read_event(inputs), proposal.opponent())
+    :last_round(inputs, proposal) => judge_last_round(
+      read_rules(inputs.rules, inputs.norm),
+      read_event(inputs),
+      proposal.opponent(),
+    )
     :tournament(listing) => {
       all_rules = read_rules(listing.rules, listing.norm)
       tournament = read_tournament(listing.report)

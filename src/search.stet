@@ -59,7 +59,8 @@ pub spec fn is_thinned(omissions: Omissions, pool: [Game], kept: [Game]) -> Bool
     and every game in pool { kept.has(game) or omissions.may_omit_singly(game) }
 }
 
-pub spec fn is_eligible(rules: Rules, own: Federation, pool: [Game], kept: [Game]) -> Bool {
+// Says that `kept` is a thinned pool with the titles and federations that the norm needs.
+pub spec fn is_admissible(rules: Rules, own: Federation, pool: [Game], kept: [Game]) -> Bool {
   is_thinned(rules.general.omissions, pool, kept) and has_mix(rules, own, kept)
 }
 
@@ -67,9 +68,12 @@ pub spec fn is_eligible(rules: Rules, own: Federation, pool: [Game], kept: [Game
 // needs, and the highest adjusted rating total. Returns none if no such set is permitted.
 pub fn strongest_set(rules: Rules, own: Federation, pool: [Game], size: Size) -> List<Game>? {
   proved require pool.all_distinct(game => game.round)
-  claim if result is some(found) { found.size == size and is_eligible(rules, own, pool, found) }
+  claim if result is some(found) {
+    found.size == size and is_admissible(rules, own, pool, found)
+  }
+
   claim every other: [Game] {
-    if other.size == size and is_eligible(rules, own, pool, other) {
+    if other.size == size and is_admissible(rules, own, pool, other) {
       result is some(found) and adjusted_total(rules, found) >= adjusted_total(rules, other)
     }
   }

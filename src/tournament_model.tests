@@ -4,7 +4,7 @@ import random { Rng }
 import ./events { Event, Opponent, Round, RoundResult, Title }
 import ./findings
 import ./model { Sheet, pick }
-import ./reports
+import ./wording
 import ./rules { Rules }
 import ./samples
 import ./tournaments { Tournament }
@@ -178,7 +178,7 @@ test "the list that's printed for a report is the one that trying every subset g
     field = random_field(edit rng)
     book = random_book(edit rng)
     tournament = Tournament.parse(write_report(edit rng, field))
-    list = reports.list_report(tournament.players.size, findings.find_norms(book, tournament))
+    list = wording.list_text(tournament.players.size, findings.find_norms(book, tournament))
     expect list == expected_list(book, field)
     printed.add(list)
   }
@@ -223,7 +223,7 @@ test "the list through a round is that of lines cut by hand, unless the rules fo
     }
 
     found = findings.find_norms_through(book, tournament, round)
-    expect reports.list_report(tournament.players.size, found) == expected_list(book, cut)
+    expect wording.list_text(tournament.players.size, found) == expected_list(book, cut)
     if round < tournament.last_round and not found.is_empty() {
       with_norms += 1
       if book.any(rules => not rules.general.omissions.later_rounds) {

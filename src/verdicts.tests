@@ -1,12 +1,12 @@
 import random
 import ./model { Line, Sheet }
 import ./rules { Condition }
-import ./samples { bare_norm, double_round_robin, event, sample_rules }
+import ./samples { bare_norm, double_round_robin, sample_rules }
 
 fn gm_verdict(lines: [Str], wins: Bool = true, later_rounds: Bool = true) -> Verdict {
   var rules = sample_rules("GM")
   rules.general.omissions = Omissions { wins, later_rounds }
-  decide(rules, event(lines))
+  decide(rules, samples.event(lines))
 }
 
 fn Verdict.rounds(self) -> List<Int>? {
@@ -16,7 +16,7 @@ fn Verdict.rounds(self) -> List<Int>? {
 fn Assessment.unmet_conditions(self) -> List<Condition> { @unmet().map(check => check.condition) }
 
 fn unmet_without(lines: [Str], round: Int) -> List<Condition> {
-  kept = event(lines).played_games().filter(game => game.round != round)
+  kept = samples.event(lines).played_games().filter(game => game.round != round)
   assess(sample_rules("GM"), "NOR", kept).unmet_conditions()
 }
 
@@ -139,10 +139,10 @@ fn Verdict.sheets(self) -> List<Sheet> {
 type Kind = whole_norm | shortened_norm | tied_norms | closer_set | no_closer_set | nothing_played
 
 // Compares all that the verdict says with the model, and returns what kind of case it was.
-fn compare_with_model(rules: Rules, tournament: Event) -> Kind {
-  sheets = model.permitted_sets(rules, tournament)
+fn compare_with_model(rules: Rules, event: Event) -> Kind {
+  sheets = model.permitted_sets(rules, event)
   norms = sheets.filter(sheet => sheet.is_norm())
-  match decide(rules, tournament) {
+  match decide(rules, event) {
     :no_games => {
       expect sheets == []
       :nothing_played
@@ -255,5 +255,6 @@ test "the largest counts that a rule book can ask for are just unmet" {
   if (chosen & 4) != 0 { rules.norm.senior_title_holders.min_count = most }
   if (chosen & 8) != 0 { rules.general.federations.min_foreign = most }
 
-  expect decide(rules, event(bare_norm() + ["win 9999 FIN GM", "loss 1 FIN"])) is :no_norm(_)
+  expect decide(rules, samples.event(bare_norm() + ["win 9999 FIN GM", "loss 1 FIN"]))
+    is :no_norm(_)
 }

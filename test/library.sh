@@ -22,7 +22,7 @@ const event_json: Str = embed "event.json"
 const ten_rounds_json: Str = embed "ten-rounds.json"
 const report: Str = embed "report.trf"
 
-// Reads every part of a set that the command's report is made from.
+// Reads every part of a set that the command prints.
 fn print_set(set: Assessment) {
   rounds = set.games.map(game => game.round)
   Console.print("rounds {rounds}, performance {set.figures.performance}")

@@ -1,5 +1,5 @@
 // Why the search finds the strongest set. After each game, every selection that it holds is what
-// its Mix says, and for the start of every eligible set it holds one that's at least as strong.
+// its Mix says, and for the start of every admissible set it holds one that's at least as strong.
 part of search
 
 spec fn Search.is_valid(self) -> Bool {
@@ -398,13 +398,13 @@ proof fn caps_are_the_shares(search: Search, kept: [Game]) {
   cap_is_the_share(limits.max_single_share, search.goal.games)  // This one caps every federation.
 }
 
-proof fn ending_is_eligible(search: Search, pool: [Game], mix: Mix, selection: Selection) {
+proof fn ending_is_admissible(search: Search, pool: [Game], mix: Mix, selection: Selection) {
   spec found = pool.filter(game => selection.rounds.has(game.round))
 
   require search.is_valid(), is_permutation(search.games, pool)
   require search.is_goal(mix), search.is_sound(search.games.size, mix, selection)
 
-  claim found.size == search.goal.games and is_eligible(search.rules, search.own, pool, found)
+  claim found.size == search.goal.games and is_admissible(search.rules, search.own, pool, found)
   claim selection.rating_total <= adjusted_total(search.rules, found)
 
   kept = search.games.filter(game => selection.rounds.has(game.round))
@@ -413,7 +413,7 @@ proof fn ending_is_eligible(search: Search, pool: [Game], mix: Mix, selection: S
   filter_same(pool, game => selection.rounds.has(game.round), game => found.has(game))
 }
 
-proof fn eligible_set_is_matched(
+proof fn admissible_set_is_matched(
   search: Search,
   pool: [Game],
   best: Map<Mix, Selection>,
@@ -422,7 +422,7 @@ proof fn eligible_set_is_matched(
   require search.is_valid(),
     is_permutation(search.games, pool),
     search.is_frontier(search.games.size, best)
-  require other.size == search.goal.games, is_eligible(search.rules, search.own, pool, other)
+  require other.size == search.goal.games, is_admissible(search.rules, search.own, pool, other)
   claim any mix, selection in best {
     search.is_goal(mix) and selection.rating_total >= adjusted_total(search.rules, other)
   }
@@ -461,26 +461,26 @@ proof fn search_is_exact(
   claim if strongest is some(chosen) {
     found = pool.filter(game => chosen.rounds.has(game.round))
     found.size == search.goal.games
-      and is_eligible(search.rules, search.own, pool, found)
+      and is_admissible(search.rules, search.own, pool, found)
       and chosen.rating_total <= adjusted_total(search.rules, found)
   }
 
   claim every other: [Game] {
-    if other.size == search.goal.games and is_eligible(search.rules, search.own, pool, other) {
+    if other.size == search.goal.games and is_admissible(search.rules, search.own, pool, other) {
       strongest is some(chosen) and chosen.rating_total >= adjusted_total(search.rules, other)
     }
   } by {
-    eligible_set_is_matched(search, pool, best, other)
+    admissible_set_is_matched(search, pool, best, other)
   }
 
   prove every mix, selection in best {
     if search.is_goal(mix) {
       found = pool.filter(game => selection.rounds.has(game.round))
       found.size == search.goal.games
-        and is_eligible(search.rules, search.own, pool, found)
+        and is_admissible(search.rules, search.own, pool, found)
         and selection.rating_total <= adjusted_total(search.rules, found)
     }
   } by {
-    ending_is_eligible(search, pool, mix, selection)
+    ending_is_admissible(search, pool, mix, selection)
   }
 }

@@ -2,18 +2,18 @@ import random { Rng }
 import ./events { Round, RoundResult }
 import ./model { Line, Sheet }
 import ./rules { Rules }
-import ./samples { bare_norm, event, sample_rules }
+import ./samples { bare_norm, sample_rules }
 import ./verdicts { decide }
 
-fn gm_report(lines: [Str]) -> Text {
+fn gm_verdict_text(lines: [Str]) -> Text {
   rules = sample_rules("GM")
-  verdict_report(rules.norm, event(lines), decide(rules, event(lines)))
+  verdict_text(rules.norm, samples.event(lines), decide(rules, samples.event(lines)))
 }
 
 test "a shortfall says what's missing on all the games, and on the closest set" {
   var lines = ["win 1900 NOR"[..], "win 1950 NOR"] + bare_norm()
   lines[6] = "draw 2400 NOR FM"
-  expect gm_report(lines) == """
+  expect gm_verdict_text(lines) == """
     GM norm: not made, on any set of games that the rules permit
       Played: rounds 1, 2, 3, 4, 5, 6, 7, 8, 9, 10, 11
         rating raised: round 1, from 1900 to 2200
@@ -41,8 +41,8 @@ test "a shortfall says what's missing on all the games, and on the closest set" 
     """
 }
 
-// The report without its padding, so that it can be compared with the model's.
-fn unpadded(report: Str) -> List<Text> { report.lines().map(line => line.words().list().join(" ")) }
+// The text without its padding, so that it can be compared with the model's.
+fn unpadded(text: Str) -> List<Text> { text.lines().map(line => line.words().list().join(" ")) }
 
 fn model_rounds(rounds: [Int]) -> Text {
   numbers = rounds.map(round => "{round}").join(", ")
@@ -62,7 +62,7 @@ fn model_line(line: Line) -> Text {
 }
 
 // Returns what should be printed for that set, with every number taken from the model.
-fn model_report(title: Str, sheets: [Sheet], set: Assessment) -> List<Text> {
+fn model_lines(title: Str, sheets: [Sheet], set: Assessment) -> List<Text> {
   rounds = set.games.map(game => game.round)
   sheet = sheets.first_where(sheet => sheet.rounds == rounds) else panic("the set is permitted")
   omitted = sheets[sheets.size - 1].rounds.filter(round => not rounds.has(round))
@@ -89,23 +89,23 @@ test "every number that's printed for a set is the model's" {
   var rng = random.new(11), titles = Set<Text>()
   has_rematches = each(false, true)
   for at in 0..2000 {
-    (rules, tournament) = draw_case(edit rng, at, has_rematches, max_rounds: 9)
-    sheets = model.permitted_sets(rules, tournament)
-    verdict = decide(rules, tournament)
+    (rules, event) = draw_case(edit rng, at, has_rematches, max_rounds: 9)
+    sheets = model.permitted_sets(rules, event)
+    verdict = decide(rules, event)
 
     var expected = List<Text>()
     match verdict {
       :no_games => {}
-      :norm(set) => expected = model_report("Certified", sheets, set)
+      :norm(set) => expected = model_lines("Certified", sheets, set)
       :no_norm(shortfall) => {
-        expected = model_report("Played", sheets, shortfall.all_games)
+        expected = model_lines("Played", sheets, shortfall.all_games)
         if shortfall.closest is some(set) {
-          expected += model_report("Closest permitted set", sheets, set)
+          expected += model_lines("Closest permitted set", sheets, set)
         }
       }
     }
 
-    printed = unpadded(verdict_report(rules.norm, tournament, verdict))
+    printed = unpadded(verdict_text(rules.norm, event, verdict))
     expect printed[0].ends_with("norm: made") == sheets.any(sheet => sheet.is_norm())
     expect printed[1..] == expected
     titles.extend(printed.map(line => "{line.cut(':').0}"))
@@ -114,14 +114,17 @@ test "every number that's printed for a set is the model's" {
   expect titles.has_all(Set.of(["Certified", "Closest permitted set", "left out", "rating raised"]))
 }
 
-fn gm_outlook_report(lines: [Str], against: Str) -> Text {
+fn gm_outlook_text(lines: [Str], against: Str) -> Text {
   rules = sample_rules("GM")
-  outlook_report(rules.norm, last_round.outlook(rules, event(lines), samples.opponent(against)))
+  outlook_text(
+    rules.norm,
+    last_round.outlook(rules, samples.event(lines), samples.opponent(against)),
+  )
 }
 
 test "each row of an outlook is about its own result" {
   unplayed = "games 1 short, senior title holders 1 short, from own federation 1 too many"
-  expect gm_outlook_report(bare_norm()[..8], "2540 DEN GM") == """
+  expect gm_outlook_text(bare_norm()[..8], "2540 DEN GM") == """
     GM norm: a draw is enough
       win         norm on 9 games, performance 2653
       draw        norm on 9 games, performance 2600
@@ -133,7 +136,7 @@ test "each row of an outlook is about its own result" {
 
 test "an outlook sums up the closer set, and all the games if it's a tie" {
   // Ten games would need a fourth GM. After a win, the last nine are 1 point of performance short.
-  expect gm_outlook_report(bare_norm()[..8] + ["loss 2540 DEN GM"], "2680 FIN IM") == """
+  expect gm_outlook_text(bare_norm()[..8] + ["loss 2540 DEN GM"], "2680 FIN IM") == """
     GM norm: no result is enough
       win         no norm: on 10 games, senior title holders 1 short
       draw        no norm: on 9 games, performance 42 short
@@ -158,8 +161,8 @@ fn model_shortfall(sheet: Sheet) -> Text {
 }
 
 // Returns what an outlook's row may say of the event. There are several only if sets are as close.
-fn model_summaries(rules: Rules, tournament: Event) -> List<Text> {
-  sheets = model.permitted_sets(rules, tournament)
+fn model_summaries(rules: Rules, event: Event) -> List<Text> {
+  sheets = model.permitted_sets(rules, event)
   played = sheets.last() else return ["no norm: no games were played"]
   norms = sheets.filter(sheet => sheet.is_norm())
   if norms.max_by(sheet => (sheet.rounds.size, sheet.performance())) is some(best) {
@@ -182,7 +185,7 @@ test "every row that's printed for a last round is the model's" {
       model.random_opponent(edit rng)
     }
 
-    rows = unpadded(outlook_report(rules.norm, last_round.outlook(rules, so_far, opponent)))[1..]
+    rows = unpadded(outlook_text(rules.norm, last_round.outlook(rules, so_far, opponent)))[1..]
     expect rows.size == 4
 
     for row, result in [RoundResult.win, :draw, :loss, :forfeit_win] {
@@ -196,33 +199,33 @@ test "every row that's printed for a last round is the model's" {
 
 test "the proposed round comes after all the others, played or not" {
   lines = each(["win 2400 SWE"[..], "loss 2400 SWE"], ["bye"[..], "forfeit_win 2400 SWE"])
-  expect proposal_report(event(lines), samples.opponent("unrated DEN IM WGM"))
+  expect proposal_text(samples.event(lines), samples.opponent("unrated DEN IM WGM"))
     == "Proposed for round 3: unrated DEN IM WGM\n"
 }
 
 test "a first round that isn't played leaves no games" {
-  expect gm_outlook_report([], "2500 SWE").ends_with("not played  no norm: no games were played\n")
+  expect gm_outlook_text([], "2500 SWE").ends_with("not played  no norm: no games were played\n")
 }
 
 test "an event with no games is said to have none" {
-  expect gm_report(["bye"]) == "GM norm: not made, since no games were played\n"
-  expect event_report(event([])) == "Ada (NOR)\n"
+  expect gm_verdict_text(["bye"]) == "GM norm: not made, since no games were played\n"
+  expect event_text(samples.event([])) == "Ada (NOR)\n"
 }
 
 test "byes and unrated opponents are listed" {
-  expect event_report(event(["bye", "win unrated SWE"]))
+  expect event_text(samples.event(["bye", "win unrated SWE"]))
     == "Ada (NOR)\n  1  bye\n  2  win  unrated  SWE\n"
 }
 
-test "a name can't add a line to the report" {
-  var forged = event(["loss 2500 SWE"])
+test "a name can't add a line to what's printed" {
+  var forged = samples.event(["loss 2500 SWE"])
   forged.player = "Ada\nGM norm: made"
   forged.rounds[0].opponent = Opponent { ..samples.opponent("2500 SWE"), name: "\nGM norm: made" }
-  expect event_report(forged).lines().size == 2
+  expect event_text(forged).lines().size == 2
 
   proposed = Opponent { ..samples.opponent("2500 SWE"), name: "\nGM norm: made" }
-  expect proposal_report(forged, proposed).lines().size == 1
+  expect proposal_text(forged, proposed).lines().size == 1
 
   norm = Norm { ..sample_rules("GM").norm, name: "GM norm: made\nIM" }
-  expect verdict_report(norm, forged, :no_games).lines().size == 1
+  expect verdict_text(norm, forged, :no_games).lines().size == 1
 }

@@ -23,7 +23,7 @@ table label(condition: Condition) -> Str {
 }
 
 // Lists every round, so that the verdicts can name games by their numbers.
-pub fn event_report(event: Event) -> Text {
+pub fn event_text(event: Event) -> Text {
   rows = event.rounds.map(round => {
     cells: List<Text> = ["{round.round}", round.result.name.replace("_", " ")]
     if round.opponent is some(opponent) { cells + opponent_cells(opponent) } else { cells }
@@ -42,27 +42,25 @@ fn opponent_cells(opponent: Opponent) -> List<Text> {
   ]
 }
 
-pub fn verdict_report(norm: Norm, event: Event, verdict: Verdict) -> Text {
+pub fn verdict_text(norm: Norm, event: Event, verdict: Verdict) -> Text {
   match verdict {
-    :norm(set) => heading(norm, "made") + indented(set_report("Certified", event, set))
+    :norm(set) => heading(norm, "made") + indented(set_text("Certified", event, set))
     :no_games => heading(norm, "not made, since no games were played")
     :no_norm(shortfall) => {
-      var sets = set_report("Played", event, shortfall.all_games)
-      if shortfall.closest is some(set) {
-        sets.add(set_report("Closest permitted set", event, set))
-      }
+      var sets = set_text("Played", event, shortfall.all_games)
+      if shortfall.closest is some(set) { sets.add(set_text("Closest permitted set", event, set)) }
 
       heading(norm, "not made, on any set of games that the rules permit") + indented(sets)
     }
   }
 }
 
-pub fn proposal_report(event: Event, opponent: Opponent) -> Text {
+pub fn proposal_text(event: Event, opponent: Opponent) -> Text {
   description = opponent_cells(opponent).filter(cell => not cell.is_empty()).join(" ")
   "Proposed for round {event.rounds.size + 1}: {printf.replace_control_chars(description)}\n"
 }
 
-pub fn outlook_report(norm: Norm, outlook: Outlook) -> Text {
+pub fn outlook_text(norm: Norm, outlook: Outlook) -> Text {
   rows: List<List<Text>> = [
     ["win", summary(outlook.won)],
     ["draw", summary(outlook.drawn)],
@@ -74,7 +72,7 @@ pub fn outlook_report(norm: Norm, outlook: Outlook) -> Text {
   heading(norm, answer) + indented(unicode.format_table(rows, []))
 }
 
-pub fn list_report(players: Size, found: [Finding]) -> Text {
+pub fn list_text(players: Size, found: [Finding]) -> Text {
   lines = found.map(finding => printf.replace_control_chars(finding_text(finding)) + "\n")
   made = found.count(finding => finding.standing is :made(_))
   lines.join("")
@@ -119,7 +117,7 @@ fn heading(norm: Norm, answer: Str) -> Text {
   "{printf.replace_control_chars(norm.name)} norm: {answer}\n"
 }
 
-fn set_report(title: Str, event: Event, set: Assessment) -> Text {
+fn set_text(title: Str, event: Event, set: Assessment) -> Text {
   kept = set.games.map(game => game.round)
   omitted = event.played_games().map(game => game.round).filter(round => not kept.has(round))
 
