@@ -1,4 +1,5 @@
 import json
+import ./helpers { refusal_of }
 
 const opponent_json =
   `{"name": "Berg", "rating": 2510, "titles": ["IM", "WGM"], "federation": "SWE"}`
@@ -9,12 +10,6 @@ fn parse_rounds(rounds: Str) -> Event {
 
 fn round_json(round: Int, result: Str, opponent: Str = opponent_json) -> Text {
   "\{\"round\": {round}, \"result\": \"{result}\", \"opponent\": {opponent}}"
-}
-
-// Returns the message with which the rounds are refused.
-fn refusal(rounds: Str) -> Text {
-  _ = parse_rounds(rounds) catch e { return "{e}" }
-  "accepted"
 }
 
 test "forfeits and byes aren't games, even against a named opponent" {
@@ -49,12 +44,13 @@ test "each title is read as itself" {
 
 test "rounds that are missing, repeated or out of order are refused" {
   (first, second) = each((1, 3), (1, 1), (2, 1), (0, 1))
-  expect refusal(round_json(first, "win") + "," + round_json(second, "win"))
+  expect refusal_of(() => parse_rounds(round_json(first, "win") + "," + round_json(second, "win")))
     .contains("must list every round once, in order from 1")
 }
 
 test "a slip in a round is refused, and not guessed at" {
-  expect refusal(`{"round": 1, "result": "win"}`).contains("needs an opponent")
+  expect refusal_of(() => parse_rounds(`{"round": 1, "result": "win"}`))
+    .contains("needs an opponent")
   expect parse_rounds(round_json(1, "1-0")) fails json.Error { path: "rounds[0].result", .. }
 
   (right, wrong, message) = each(
@@ -69,5 +65,6 @@ test "a slip in a round is refused, and not guessed at" {
     ("rating", "ratng", "ratng"),
     (`"rating"`, `"rating": 1510, "rating"`, "appears twice"),
   )
-  expect refusal(round_json(1, "win", opponent_json.replace(right, wrong))).contains(message)
+  expect refusal_of(() => parse_rounds(round_json(1, "win", opponent_json.replace(right, wrong))))
+    .contains(message)
 }

@@ -1,6 +1,6 @@
 import ./rules { RuleBook }
 import ./samples {
-  before_last_round, eight_game_rules_json, fjord_masters, overwrite, rules_json, with_results,
+  before_last_round, fjord_masters, overwrite, rules_json, rules_json_with, with_results,
 }
 
 fn brief(finding: Finding) -> Text {
@@ -41,14 +41,14 @@ test "a player with a pending game is listed for each norm that some result brin
 }
 
 test "a norm that's there without the pending game still awaits it" {
-  eight = rules_json.replace(`"min_games": 9`, `"min_games": 8`)
+  eight = rules_json_with(min_games: 8)
   expect listed(before_last_round(), eight)[..2]
     == ["4 GM needs a win", "7 IM needs a loss, or no game"]
 }
 
 test "a norm that every result of the pending game would spoil isn't listed" {
   // No game may be left out, and Solberg can't afford another opponent as weak as Haugen.
-  strict = rules_json.replace(`true, "later_rounds": true`, `false, "later_rounds": false`)
+  strict = rules_json_with(wins: false, later_rounds: false)
   expect listed(fjord_masters, strict).has("4 GM 2619")
 
   rematch = overwrite(overwrite(fjord_masters, 5, 182, "  10 b"), 11, 182, "   4 w")
@@ -62,14 +62,14 @@ fn listed_through(report: Str, round: Int, book: [u8]) -> List<Text> {
 
 test "through a round, no later game counts or is awaited" {
   report = each("{fjord_masters}", before_last_round())
-  expect listed_through(report, 8, eight_game_rules_json())
+  expect listed_through(report, 8, rules_json_with(min_games: 8))
     == ["7 IM 2514", "8 WGM 2416", "8 WIM 2397"]
   expect listed_through(report, each(1..9), rules_json).is_empty()
 }
 
 test "through the last round, the list is the whole one, whatever the rules allow" {
   report = each("{fjord_masters}", before_last_round())
-  book = eight_game_rules_json(each(true, false), each(true, false))
+  book = rules_json_with(min_games: 8, wins: each(true, false), later_rounds: each(true, false))
   expect listed_through(report, 9, book) == listed(report, book)
 }
 
@@ -78,7 +78,7 @@ test "there's no list through a round that the report doesn't have" {
 }
 
 test "a round is refused only if a listed norm leaves out a game against the rules" {
-  only_wins = eight_game_rules_json(later_rounds: false)
+  only_wins = rules_json_with(min_games: 8, later_rounds: false)
   report = each("{fjord_masters}", before_last_round())
   expect listed_through(report, 8, only_wins) fails :would_leave_out(7, 9)
   expect listed_through(report, 7, only_wins).is_empty()
@@ -89,7 +89,7 @@ test "a round is refused only if a listed norm leaves out a game against the rul
 }
 
 test "each norm's own rules say what it may leave out" {
-  var all_rules = RuleBook.parse(eight_game_rules_json()).all_rules()
+  var all_rules = RuleBook.parse(rules_json_with(min_games: 8)).all_rules()
   all_rules[0].general.omissions.later_rounds = false  // Nobody has this norm, GM.
   expect find_norms_through(all_rules, Tournament.parse(fjord_masters), 8).size == 3
 
@@ -106,16 +106,16 @@ fn listed_by_both(one: Str, other: Str) -> List<Text> {
 }
 
 test "a norm doesn't answer to another rule book's norm of the same name" {
-  loose = eight_game_rules_json()
-  strict = rules_json.utf8_lossy().replace(`"later_rounds": true`, `"later_rounds": false`)
+  loose = rules_json_with(min_games: 8)
+  strict = rules_json_with(later_rounds: false)
   expect listed_by_both(loose, strict) == ["7 IM 2514", "8 WGM 2416", "8 WIM 2397"]
   expect listed_by_both(strict, loose) == listed_by_both(loose, strict)
 
-  refused_alone = eight_game_rules_json(wins: false, later_rounds: false)
+  refused_alone = rules_json_with(min_games: 8, wins: false, later_rounds: false)
   expect listed_by_both(loose, refused_alone) fails :would_leave_out(7, 9)
 }
 
 test "rules that are given twice are listed twice, by start number and then in their order" {
-  expect listed_by_both(eight_game_rules_json(), eight_game_rules_json())
+  expect listed_by_both(rules_json_with(min_games: 8), rules_json_with(min_games: 8))
     == ["7 IM 2514", "7 IM 2514", "8 WGM 2416", "8 WIM 2397", "8 WGM 2416", "8 WIM 2397"]
 }

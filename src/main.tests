@@ -1,20 +1,20 @@
 // These tests run the real main on a simulated machine.
 import json
 import server/scenarios { CommandResult, run_command, write_file }
+import ./helpers { unpadded }
 import ./samples {
-  before_last_round, double_round_robin, eight_game_rules_json, fjord_masters, overwrite,
+  before_last_round, double_round_robin, fjord_masters, overwrite, rules_json, rules_json_with,
   with_results,
 }
 
-const rules_file: Str = embed "../examples/rules.json"
-const event_file: Str = embed "../examples/event.json"
-const ten_rounds_file: Str = embed "../examples/ten-rounds.json"
+const event_json: Str = embed "../examples/event.json"
+const ten_rounds_json: Str = embed "../examples/ten-rounds.json"
 
 fn with_tool(scene: fn()) {
   scenarios.run(
     main,
     autostart: false,
-    files: [("rules", rules_file), ("event", event_file), ("ten-rounds", ten_rounds_file)],
+    files: [("rules", rules_json), ("event", event_json), ("ten-rounds", ten_rounds_json)],
     scene,
   )
 }
@@ -81,11 +81,11 @@ test "check judges every norm, and exits with 1 only if none is made" with scena
 }
 
 test "a flag that isn't foreign is still capped as one federation" with scenarios {
-  var event = "{ten_rounds_file}"
+  var event = "{ten_rounds_json}"
   for code in ["BUL", "SWE", "HUN", "DEN", "IND", "FIN"] { event = event.replace(code, "FID") }
   with_tool(() => {
     write_file("event", with_dahl_from(event, "FID"))
-    result = unpadded(run_command("check rules event --norm GM"))
+    result = run_command("check rules event --norm GM")
     expect result.exit_code == 1 and has_rows(result, [
       "foreign federations 0 at least 2 2 short",
       "from one federation 7 at most 6 1 too many",
@@ -95,8 +95,8 @@ test "a flag that isn't foreign is still capped as one federation" with scenario
 
 test "a mistyped federation counts as another one" with scenarios {
   with_tool(() => {
-    write_file("event", with_dahl_from(event_file, "NRO"))
-    result = unpadded(run_command("check rules event --norm GM"))
+    write_file("event", with_dahl_from(event_json, "NRO"))
+    result = run_command("check rules event --norm GM")
     expect result.exit_code == 0
     expect has_rows(result, ["foreign federations 8 at least 2", "from own federation 1 at most 5"])
   })
@@ -112,7 +112,7 @@ test "input that can't be used gives no verdict, and exits with 2" with scenario
       == refusal(`can't read the rules: "x": no such file or folder`)
     expect run_command("check rules event --norm FM") == refusal("the rules have no norm named FM")
 
-    write_file("slip", event_file.replace("2562", "25620"))
+    write_file("slip", event_json.replace("2562", "25620"))
     expect run_command("check rules slip")
       == refusal(`can't read the event: "rounds[2].opponent.rating": must be 1 to 9999`)
     expect run_command("check rules").exit_code == 2
@@ -151,7 +151,7 @@ test "last-round exits with 1 only if no norm is within reach" with scenarios {
 test "a norm that's made sets the exit code, wherever it is in the rules" with scenarios {
   with_tool(() => {
     // This puts the last norm, WIM, out of reach.
-    write_file("hard", rules_file.replace(`"min_performance": 2250`, `"min_performance": 3250`))
+    write_file("hard", rules_json.replace(`"min_performance": 2250`, `"min_performance": 3250`))
     result = run_command(each("check hard event", "last-round hard event --federation GER"))
     expect result.exit_code == 0
     expect headings(result).map(line => line.contains(": no")) == [false, false, false, true]
@@ -162,7 +162,7 @@ test "every title of the proposed opponent counts" with scenarios {
   // Without Rao's title, the player has met only two GMs.
   command = "last-round rules two-gms --norm GM --federation GER --rating 2505"
   with_tool(() => {
-    write_file("two-gms", ten_rounds_file.replace(`2620, "titles": ["GM"]`, "2620"))
+    write_file("two-gms", ten_rounds_json.replace(`2620, "titles": ["GM"]`, "2620"))
     expect headings(run_command("{command} --title WGM")) == ["GM norm: no result is enough"]
 
     titles = each("--title WGM --title GM", "--title GM --title WGM")
@@ -174,8 +174,8 @@ test "the federations of the player and of the proposed opponent both count" wit
   // No opponent may be from the player's own federation, and so far none is from Iceland.
   command = "last-round strict icelander --norm GM --rating 2505 --title GM --federation"
   with_tool(() => {
-    write_file("strict", rules_file.replace(`"3/5"`, `"0/1"`))
-    write_file("icelander", ten_rounds_file.replace(`"NOR",`, `"ISL",`))
+    write_file("strict", rules_json_with(max_own_share: "0/1"))
+    write_file("icelander", ten_rounds_json.replace(`"NOR",`, `"ISL",`))
 
     result = run_command("{command} GER")
     expect result.stdout.starts_with("Ada Solberg (ISL)\n")
@@ -187,8 +187,8 @@ test "the federations of the player and of the proposed opponent both count" wit
 test "last-round exits with 1 if any result would spoil a norm that's made" with scenarios {
   // No game may be left out, and one against another Icelander would be one too many.
   with_tool(() => {
-    write_file("strict", rules_file.replace(`"3/5"`, `"0/1"`).replace("true", "false"))
-    write_file("icelander", ten_rounds_file.replace(`"NOR",`, `"ISL",`))
+    write_file("strict", rules_json_with(wins: false, later_rounds: false, max_own_share: "0/1"))
+    write_file("icelander", ten_rounds_json.replace(`"NOR",`, `"ISL",`))
     expect run_command("check strict icelander --norm IM").exit_code == 0
 
     result = run_command("last-round strict icelander --norm IM --federation ISL --rating 2505")
@@ -233,19 +233,16 @@ test "--title may be repeated" with scenarios {
   })
 }
 
-// Runs a command on an event with these rounds, and takes the padding out of what it prints.
+// Runs a command on an event with these rounds.
 fn run_on(lines: [Str], command: Str, options: Str = "--norm GM") -> CommandResult {
   write_file("rounds", json.encode(samples.event(lines)))
-  unpadded(run_command("{command} rules rounds {options}"))
+  run_command("{command} rules rounds {options}")
 }
 
-fn unpadded(result: CommandResult) -> CommandResult {
-  rows = result.stdout.lines().map(line => line.words().list().join(" ") + "\n")
-  CommandResult { ..result, stdout: rows.join("") }
-}
-
+// Says that each of these lines was printed, apart from padding.
 fn has_rows(result: CommandResult, rows: [Str]) -> Bool {
-  rows.all(row => result.stdout.lines().has(row))
+  printed = unpadded(result.stdout)
+  rows.all(row => printed.has(row))
 }
 
 const all_ten = "rounds 1, 2, 3, 4, 5, 6, 7, 8, 9, 10"
@@ -463,7 +460,7 @@ test "tournament lists what each pending game must bring" with scenarios {
 
 test "a game needn't be played if there's a norm without it" with scenarios {
   with_tool(() => {
-    write_file("rules", rules_file.replace(`"min_games": 9`, `"min_games": 8`))
+    write_file("rules", rules_json_with(min_games: 8))
     expect run_tournament(before_last_round()).stdout.lines()[..2] == [
       awaited_norms[0],
       "7 Dahl, Ola (NOR): IM norm, even a loss is enough against 2 Weber, Jan",
@@ -552,7 +549,7 @@ test "--player prints what check prints for that player's rounds" with scenarios
     expect run_tournament(fjord_masters, "--player 4 {options}")
       == run_command("check rules rounds {options}")
 
-    result = unpadded(run_tournament(fjord_masters, "--player 4 --norm GM"))
+    result = run_tournament(fjord_masters, "--player 4 --norm GM")
     expect result.exit_code == 0 and result.stdout.starts_with("4 Solberg, Per (NOR)\n")
     expect not result.stdout.contains("different") and has_rows(result, [
       "7 loss 2590 CHN GM 1 Li, Wei",
@@ -572,7 +569,7 @@ test "--player prints what last-round prints if their game is pending" with scen
     result = run_tournament(before_last_round(), "--player 4 --norm GM")
     nielsen = "--federation DEN --rating 2440 --title IM --name '5 Nielsen, Bo'"
     expect result == run_command("last-round rules rounds --norm GM {nielsen}")
-    expect result.exit_code == 0 and has_rows(unpadded(result), [
+    expect result.exit_code == 0 and has_rows(result, [
       "Proposed for round 9: 2440 DEN IM 5 Nielsen, Bo",
       "GM norm: a win is needed",
       "draw no norm: on 9 games, performance 35 short",
@@ -582,7 +579,7 @@ test "--player prints what last-round prints if their game is pending" with scen
 
 test "--player exits with 1 if there's no norm, and none within reach" with scenarios {
   with_tool(() => {
-    result = unpadded(run_tournament(fjord_masters, "--player 8 --norm IM"))
+    result = run_tournament(fjord_masters, "--player 8 --norm IM")
     expect result.exit_code == 1 and has_rows(result, ["performance 2445 at least 2450 5 short"])
 
     pending = run_tournament(before_last_round(), "--player 8 --norm GM")
@@ -593,7 +590,7 @@ test "--player exits with 1 if there's no norm, and none within reach" with scen
 test "--player shows an unplayed game as a bye, with its opponent" with scenarios {
   report = with_results(fjord_masters, 4, [(5, "W"), (11, "L")])
   with_tool(() => {
-    result = unpadded(run_tournament(report, "--player 4 --norm GM"))
+    result = run_tournament(report, "--player 4 --norm GM")
     expect result.exit_code == 1 and not result.stdout.contains("rating raised")
     expect has_rows(result, [
       "4 bye unrated NOR 10 Haugen, Tor",
@@ -605,7 +602,7 @@ test "--player shows an unplayed game as a bye, with its opponent" with scenario
 
 test "--player doesn't ask who a norm is for" with scenarios {
   with_tool(() => {
-    result = unpadded(run_tournament(fjord_masters, "--player 4 --norm WGM"))
+    result = run_tournament(fjord_masters, "--player 4 --norm WGM")
     expect result.exit_code == 0
     expect has_rows(result, ["WGM norm: made", "performance 2597 at least 2400"])
   })
@@ -629,7 +626,7 @@ const eight_round_norms: [Str] = [
 test "--through lists the norms up to that round, and awaits no later game" with scenarios {
   report = each("{fjord_masters}", before_last_round())
   with_tool(() => {
-    write_file("rules", eight_game_rules_json())
+    write_file("rules", rules_json_with(min_games: 8))
     expect run_tournament(report, "--through 8") == listing(eight_round_norms, 3, 0)
     expect run_tournament(report, "--through 8 --norm IM") == listing(eight_round_norms[..1], 1, 0)
   })
@@ -654,10 +651,10 @@ test "--through exits with 1 if there's no norm by then, and still counts everyo
 
 test "--through with --player judges and lists only those rounds" with scenarios {
   with_tool(() => {
-    write_file("rules", eight_game_rules_json())
-    dahl = unpadded(run_tournament(before_last_round(), "--through 8 --player 7 --norm IM"))
+    write_file("rules", rules_json_with(min_games: 8))
+    dahl = run_tournament(before_last_round(), "--through 8 --player 7 --norm IM")
     expect dahl.exit_code == 0
-    expect dahl.stdout.lines()[1..11].map(line => line.cut(' ').0)
+    expect unpadded(dahl.stdout)[1..11].map(line => line.cut(' ').0)
       == ["1", "2", "3", "4", "5", "6", "7", "8", "", "IM"]
     expect has_rows(dahl, [
       "Certified: rounds 1, 2, 3, 4, 5, 6, 7, 8",
@@ -671,14 +668,14 @@ test "--through with --player judges and lists only those rounds" with scenarios
     solberg = run_tournament(before_last_round(), "--through 8 --player 4 --norm GM")
     expect solberg == run_command("check rules rounds --norm GM")
     expect solberg.exit_code == 1
-    expect has_rows(unpadded(solberg), ["performance 2587 at least 2600 13 short"])
+    expect has_rows(solberg, ["performance 2587 at least 2600 13 short"])
   })
 }
 
 test "a forfeit takes up one of the rounds that --through counts" with scenarios {
   report = with_results(fjord_masters, 8, [(8, "+"), (10, "-")])
   with_tool(() => {
-    write_file("rules", eight_game_rules_json())
+    write_file("rules", rules_json_with(min_games: 8))
     expect run_tournament(report, "--through 8") == listing(eight_round_norms[1..], 2, 0)
   })
 }
@@ -701,7 +698,7 @@ test "--through refuses what isn't one of the report's rounds" with scenarios {
 test "--through certifies nothing that leaves out a game against the rules" with scenarios {
   reason = "the rules don't allow player 7's game in round 9 to be left out"
   with_tool(() => {
-    write_file("rules", eight_game_rules_json(later_rounds: false))
+    write_file("rules", rules_json_with(min_games: 8, later_rounds: false))
     expect run_tournament(fjord_masters, "--through 8 {each("", "--player 7")}")
       == refusal("can't judge through round 8: {reason}")
   })
@@ -710,7 +707,7 @@ test "--through certifies nothing that leaves out a game against the rules" with
 test "a later game refuses --player even with no norm, but not the list" with scenarios {
   reason = "the rules don't allow player 7's game in round 9 to be left out"
   with_tool(() => {
-    write_file("rules", eight_game_rules_json(later_rounds: false))
+    write_file("rules", rules_json_with(min_games: 8, later_rounds: false))
     expect run_tournament(fjord_masters, "--through 8 --norm GM")
       == CommandResult { ..listing([], 0, 0), exit_code: 1 }
     expect run_tournament(fjord_masters, "--through 8 --norm GM --player 7")
@@ -720,7 +717,7 @@ test "a later game refuses --player even with no norm, but not the list" with sc
 
 test "a round that the report doesn't have is refused before a missing player" with scenarios {
   with_tool(() => {
-    write_file("rules", eight_game_rules_json(later_rounds: false))
+    write_file("rules", rules_json_with(min_games: 8, later_rounds: false))
     expect run_tournament(fjord_masters, "--through 10 --player 11")
       == refusal("can't judge through round 10: the report has rounds 1 to 9")
   })
@@ -730,21 +727,20 @@ test "--through calls no norm made that a pending game can take away" with scena
   (option, number) = each(("", 7), ("--norm WGM", 8), ("--player 8", 8))
   reason = "the rules don't allow player {number}'s game in round 9 to be left out"
   with_tool(() => {
-    write_file("rules", eight_game_rules_json(wins: each(false, true), later_rounds: false))
+    write_file("rules", rules_json_with(min_games: 8, wins: each(false, true), later_rounds: false))
     expect run_tournament(before_last_round(), "--through 8 {option}")
       == refusal("can't judge through round 8: {reason}")
   })
 }
 
 test "a pending game refuses no round if it's awaited, or if no norm is listed" with scenarios {
-  strict = eight_game_rules_json(wins: false, later_rounds: false)
   with_tool(() => {
-    write_file("rules", strict)
+    write_file("rules", rules_json_with(min_games: 8, wins: false, later_rounds: false))
     result = run_tournament(before_last_round(), each("", "--through 9"))
     expect result.exit_code == 0
     expect result.stdout.ends_with("Norms made: 0. Awaiting the last round: 5.\n")
 
-    write_file("rules", strict.replace(`"min_games": 8`, `"min_games": 9`))
+    write_file("rules", rules_json_with(wins: false, later_rounds: false))
     expect run_tournament(before_last_round(), "--through 8")
       == CommandResult { ..listing([], 0, 0), exit_code: 1 }
   })
@@ -776,7 +772,7 @@ test "wrapping a report can't hide a loss" with scenarios {
   lost = with_results(fjord_masters, 9, [(9, "0"), (2, "1")])
   wim = "8 Sæther, Åse (NOR): WIM norm on 9 games, performance 2380"
   with_tool(() => {
-    write_file("rules", eight_game_rules_json(wins: false, later_rounds: false))
+    write_file("rules", rules_json_with(min_games: 8, wins: false, later_rounds: false))
     expect run_tournament(lost) == listing(made_norms[..2] + [wim], 3, 0)
     expect_bad_report(samples.wrapped(lost, 170), "line 3: {stray_line}")
   })
@@ -823,7 +819,7 @@ test "a game with no color is refused" with scenarios {
 test "a loss with a color but no opponent is refused, and isn't taken for a bye" with scenarios {
   report = overwrite(overwrite(fjord_masters, 3, 132, "0000"), 9, 132, "0000")
   with_tool(() => {
-    write_file("rules", eight_game_rules_json())
+    write_file("rules", rules_json_with(min_games: 8))
     expect_bad_report(report, "line 3: round 5 has a result of 1, and a color but no opponent")
   })
 }

@@ -1,4 +1,5 @@
 import random
+import ./helpers { refusal_of }
 import ./model
 import ./samples { rules_json, sample_rules }
 
@@ -62,14 +63,7 @@ test "a slip in the rule book is refused, and not guessed at" {
     (`"not_for": ["GM"]`, `"not_for": ["NM"]`, "not_for"),
     (`"women_only": true`, `"women_only": "yes"`, "women_only"),
   )
-  refusal = {
-    _ = RuleBook.parse(rules_json.replace(right, wrong))
-    "accepted"
-  } catch e {
-    "{e}"
-  }
-
-  expect refusal.contains(message)
+  expect refusal_of(() => RuleBook.parse(rules_json.replace(right, wrong))).contains(message)
 }
 
 test "a share reads back as it's written" (share: Share) { expect Share.read("{share}") == share }

@@ -1,23 +1,30 @@
 // Rules and games that several modules' tests share.
+import json
 import ./events { Event, Game, Opponent, Rating, Round, RoundResult, Title }
-import ./rules { RuleBook, Rules }
+import ./rules { Count, Omissions, RuleBook, Rules, Share }
 
-pub const rules_json: [u8] = embed "../examples/rules.json"
+pub const rules_json: Str = embed "../examples/rules.json"
 
 // The example rules, without `women_only` or `not_for`.
 pub fn open_rules_json() -> Text {
-  lines = rules_json.utf8_lossy().lines().map(line => "{line}")
+  lines = rules_json.lines().map(line => "{line}")
   lines
     .filter(line => not line.contains("women_only") and not line.contains(`"not_for"`))
     .join("\n")
 }
 
-// The example rules with `min_games` 8, and with the kinds of omission that are given.
-pub fn eight_game_rules_json(wins: Bool = true, later_rounds: Bool = true) -> Text {
-  rules_json.utf8_lossy()
-    .replace(`"min_games": 9`, `"min_games": 8`)
-    .replace(`"wins": true`, `"wins": ` + "{wins}")
-    .replace(`"later_rounds": true`, `"later_rounds": ` + "{later_rounds}")
+// The example rules with other settings. Each default is the example's own.
+pub fn rules_json_with(
+  min_games: Count = 9,
+  wins: Bool = true,
+  later_rounds: Bool = true,
+  max_own_share: Str = "3/5",
+) -> Text {
+  var book = RuleBook.parse(rules_json)
+  book.general.min_games = min_games
+  book.general.omissions = Omissions { wins, later_rounds }
+  book.general.federations.max_own_share = Share.read(max_own_share) else panic("a share")
+  json.encode(book)
 }
 
 pub fn sample_rules(name: Str) -> Rules {

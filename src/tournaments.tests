@@ -1,12 +1,11 @@
 import ./events { RoundResult }
+import ./helpers
 import ./rules { RuleBook }
-import ./samples { before_last_round, fjord_masters, overwrite, solberg, with_results }
-
-// Returns the message with which the report is refused.
-fn refusal_of(report: Str) -> Text {
-  _ = Tournament.parse(report) catch e { return "{e}" }
-  "accepted"
+import ./samples {
+  before_last_round, fjord_masters, overwrite, rules_json, rules_json_with, solberg, with_results,
 }
+
+fn refusal_of(report: Str) -> Text { helpers.refusal_of(() => Tournament.parse(report)) }
 
 const symbols = "1=0+-WDLHFUZ "
 
@@ -120,7 +119,7 @@ fn card_through(
   report: Str,
   number: StartNumber,
   round: Int,
-  book: [u8] = samples.rules_json,
+  book: [u8] = rules_json,
 ) -> Scorecard? {
   Tournament.parse(report).scorecard_through(RuleBook.parse(book).all_rules(), number, round)
 }
@@ -133,7 +132,7 @@ test "a scorecard through a round has no later game, whether it's finished or pe
 
 test "a scorecard through the last round is the whole one, whatever the rules allow" {
   report = each("{fjord_masters}", before_last_round())
-  strict = samples.eight_game_rules_json(wins: false, later_rounds: false)
+  strict = rules_json_with(wins: false, later_rounds: false)
   expect card_through(report, 4, 9, strict) == card(report, 4)
 }
 
@@ -152,29 +151,29 @@ test "a round that the report doesn't have is refused" {
 
 test "a later game is left out only if the rules allow it" {
   // Solberg lost in round 7, and won in rounds 8 and 9.
-  only_wins = samples.eight_game_rules_json(later_rounds: false)
+  only_wins = rules_json_with(later_rounds: false)
   expect card_through(fjord_masters, 4, 7, only_wins)?.event == solberg(7)
   expect card_through(fjord_masters, 4, 6, only_wins) fails :would_leave_out(4, 7)
 
-  only_later_rounds = samples.eight_game_rules_json(wins: false)
+  only_later_rounds = rules_json_with(wins: false)
   expect card_through(fjord_masters, 4, 6, only_later_rounds)?.event == solberg(6)
 
-  neither = samples.eight_game_rules_json(wins: false, later_rounds: false)
+  neither = rules_json_with(wins: false, later_rounds: false)
   expect card_through(fjord_masters, 4, 8, neither) fails :would_leave_out(4, 9)
 }
 
 test "a later game that's pending is left out just where a loss would be" {
   report = with_results(fjord_masters, 9, each([(5, " "), (6, " ")], [(5, "0"), (6, "1")]))
   wins = each(true, false)
-  expect card_through(report, 4, 8, samples.eight_game_rules_json(wins))?.event == solberg(8)
+  expect card_through(report, 4, 8, rules_json_with(wins: wins))?.event == solberg(8)
 
-  strict = samples.eight_game_rules_json(wins, later_rounds: false)
+  strict = rules_json_with(wins: wins, later_rounds: false)
   expect card_through(report, 4, 8, strict) fails :would_leave_out(4, 9)
   expect card_through(report, 4, 6, strict) fails :would_leave_out(4, 7)
 }
 
 test "a later forfeit needs no permission to be dropped, even while others' games are pending" {
   report = with_results(each("{fjord_masters}", before_last_round()), 9, [(5, "-"), (6, "+")])
-  strict = samples.eight_game_rules_json(wins: false, later_rounds: false)
+  strict = rules_json_with(wins: false, later_rounds: false)
   expect card_through(report, 4, 8, strict) == Scorecard { event: solberg(8), pending: none }
 }

@@ -1,5 +1,6 @@
 import random { Rng }
 import ./events { Round, RoundResult }
+import ./helpers { unpadded }
 import ./model { Line, Sheet }
 import ./rules { Rules }
 import ./samples { bare_norm, sample_rules }
@@ -40,9 +41,6 @@ test "a shortfall says what's missing on all the games, and on the closest set" 
 
     """
 }
-
-// The text without its padding, so that it can be compared with the model's.
-fn unpadded(text: Str) -> List<Text> { text.lines().map(line => line.words().list().join(" ")) }
 
 fn model_rounds(rounds: [Int]) -> Text {
   numbers = rounds.map(round => "{round}").join(", ")
