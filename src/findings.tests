@@ -1,7 +1,9 @@
 import ./rules { RuleBook }
-import ./samples {
-  before_last_round, fjord_masters, overwrite, rules_json, rules_json_with, with_results,
+import ./sample_reports {
+  before_last_round, fjord_masters, overwrite, sex_column, title_column, with_pairings,
+  with_results,
 }
+import ./samples { rules_json, rules_json_with }
 
 fn brief(finding: Finding) -> Text {
   details = match finding.standing {
@@ -24,8 +26,9 @@ test "the list goes by start number and then by the rules, whatever the order of
 
 test "only those who are eligible are listed" {
   expect listed(fjord_masters, samples.open_rules_json()).size == 18
-  expect listed(overwrite(fjord_masters, 9, 10, "m")) == ["4 GM 2619", "7 IM 2518"]
-  expect listed(overwrite(fjord_masters, 8, 11, " IM")) == ["4 GM 2619", "8 WGM 2440", "8 WIM 2423"]
+  expect listed(overwrite(fjord_masters, sex_column, "m", player: 8)) == ["4 GM 2619", "7 IM 2518"]
+  expect listed(overwrite(fjord_masters, title_column, " IM", player: 7))
+    == ["4 GM 2619", "8 WGM 2440", "8 WIM 2423"]
 }
 
 test "a player with a pending game is listed for each norm that some result brings" {
@@ -36,7 +39,7 @@ test "a player with a pending game is listed for each norm that some result brin
     "8 WGM needs a draw",
     "8 WIM needs a loss",
   ]
-  expect listed(with_results(fjord_masters, 9, [(5, " "), (6, " ")]))
+  expect listed(with_results(fjord_masters, round: 9, players: [(4, " "), (5, " ")]))
     == ["4 GM needs a win", "7 IM 2518", "8 WGM 2440", "8 WIM 2423"]
 }
 
@@ -51,7 +54,7 @@ test "a norm that every result of the pending game would spoil isn't listed" {
   strict = rules_json_with(wins: false, later_rounds: false)
   expect listed(fjord_masters, strict).has("4 GM 2619")
 
-  rematch = overwrite(overwrite(fjord_masters, 5, 182, "  10 b"), 11, 182, "   4 w")
+  rematch = with_pairings(fjord_masters, round: 10, players: [(4, "  10 b"), (10, "   4 w")])
   expect listed(rematch, strict) == ["7 IM 2518", "8 WGM 2440", "8 WIM 2423"]
 }
 
@@ -84,7 +87,7 @@ test "a round is refused only if a listed norm leaves out a game against the rul
   expect listed_through(report, 7, only_wins).is_empty()
 
   // Dahl and Sæther win in round 9. Their opponents' losses don't matter.
-  won = with_results(fjord_masters, 9, [(8, "1"), (3, "0"), (9, "1"), (2, "0")])
+  won = with_results(fjord_masters, round: 9, players: [(7, "1"), (2, "0"), (8, "1"), (1, "0")])
   expect listed_through(won, 8, only_wins) == ["7 IM 2514", "8 WGM 2416", "8 WIM 2397"]
 }
 

@@ -2,10 +2,11 @@
 import json
 import server/scenarios { CommandResult, run_command, write_file }
 import ./helpers { unpadded }
-import ./samples {
-  before_last_round, double_round_robin, fjord_masters, overwrite, rules_json, rules_json_with,
-  with_results,
+import ./sample_reports {
+  before_last_round, cropped, fjord_masters, latin1, name_column, overwrite, rating_column,
+  sex_column, solberg, title_column, with_pairings, with_results, wrapped,
 }
+import ./samples { double_round_robin, rules_json, rules_json_with }
 
 const event_json: Str = embed "../examples/event.json"
 const ten_rounds_json: Str = embed "../examples/ten-rounds.json"
@@ -442,7 +443,7 @@ test "tournament lists the norms that are made, however the report is written" w
     copy fjord_masters.bytes,
     fjord_masters.lines().reversed().join("\n").into_bytes(),
     fjord_masters.replace("\n", "\r\n").into_bytes(),
-    samples.latin1(fjord_masters),
+    latin1(fjord_masters),
   )
   with_tool(() => {
     expect run_tournament(report) == listing(made_norms, 4, 0)
@@ -453,7 +454,7 @@ test "tournament lists the norms that are made, however the report is written" w
 test "tournament lists what each pending game must bring" with scenarios {
   with_tool(() => {
     expect run_tournament(before_last_round()) == listing(awaited_norms, 0, 5)
-    expect run_tournament(with_results(fjord_masters, 9, [(5, " "), (6, " ")]))
+    expect run_tournament(with_results(fjord_masters, round: 9, players: [(4, " "), (5, " ")]))
       == listing(awaited_norms[..1] + made_norms[1..], 3, 1)
   })
 }
@@ -470,10 +471,10 @@ test "a game needn't be played if there's a norm without it" with scenarios {
 
 test "a win that's unplayed, or scored as a loss, costs the norm" with scenarios {
   report = each(
-    with_results(fjord_masters, 4, [(5, "+"), (11, "-")]),
-    with_results(fjord_masters, 4, [(5, "W"), (11, "L")]),
-    with_results(fjord_masters, 4, [(5, "0"), (11, "0")]),
-    overwrite(overwrite(fjord_masters, 5, 122, "0000 -"), 11, 122, "0000 -"),
+    with_results(fjord_masters, round: 4, players: [(4, "+"), (10, "-")]),
+    with_results(fjord_masters, round: 4, players: [(4, "W"), (10, "L")]),
+    with_results(fjord_masters, round: 4, players: [(4, "0"), (10, "0")]),
+    with_pairings(fjord_masters, round: 4, players: [(4, "0000 -"), (10, "0000 -")]),
   )
   with_tool(() => {
     expect run_tournament(report, "--norm GM")
@@ -483,8 +484,9 @@ test "a win that's unplayed, or scored as a loss, costs the norm" with scenarios
 
 test "the list heeds who each norm is for, if the rules say" with scenarios {
   with_tool(() => {
-    expect run_tournament(overwrite(fjord_masters, 9, 10, "m")) == listing(made_norms[..2], 2, 0)
-    expect run_tournament(overwrite(fjord_masters, 8, 11, " IM"))
+    expect run_tournament(overwrite(fjord_masters, sex_column, "m", player: 8))
+      == listing(made_norms[..2], 2, 0)
+    expect run_tournament(overwrite(fjord_masters, title_column, " IM", player: 7))
       == listing(made_norms[..1] + made_norms[2..], 3, 0)
 
     write_file("rules", samples.open_rules_json())
@@ -502,20 +504,20 @@ test "column 10 says who is a woman, and an unknown letter refuses the report" w
     ("x", refusal("can't read the report: line 9: the sex can't be x")),
   )
   with_tool(() => {
-    expect run_tournament(overwrite(fjord_masters, 9, 10, letter)) == expected
+    expect run_tournament(overwrite(fjord_masters, sex_column, letter, player: 8)) == expected
   })
 }
 
 test "a report that's refused gives no answer, and names a line that's at fault" with scenarios {
   disagreement = "line 5: in round 4, the result doesn't agree with player 10's"
   (report, message) = each(
-    (with_results(fjord_masters, 4, [(11, "1")]), disagreement),
-    (with_results(fjord_masters, 4, [(11, "-")]), disagreement),
+    (with_results(fjord_masters, round: 4, players: [(10, "1")]), disagreement),
+    (with_results(fjord_masters, round: 4, players: [(10, "-")]), disagreement),
     (
-      with_results(fjord_masters, 4, [(5, " "), (11, " ")]),
+      with_results(fjord_masters, round: 4, players: [(4, " "), (10, " ")]),
       "line 5: in round 4, there's no result, and it isn't the last round",
     ),
-    (overwrite(fjord_masters, 10, 11, " NM"), "line 10: there's no title NM"),
+    (overwrite(fjord_masters, title_column, " NM", player: 9), "line 10: there's no title NM"),
     (fjord_masters.lines()[..10].join("\n"), "line 2: in round 1, there's no player 10"),
     ("012 Fjord Masters\n", "it has no players"),
   )
@@ -534,7 +536,8 @@ test "tournament refuses a missing report or an unknown norm" with scenarios {
 }
 
 test "a name can't send control characters to the terminal" with scenarios {
-  report = overwrite(overwrite(before_last_round(), 5, 15, "\u{1b}"), 6, 15, "\u{9b}")
+  var report = overwrite(before_last_round(), name_column, "\u{1b}", player: 4)
+  report = overwrite(report, name_column, "\u{9b}", player: 5)
   with_tool(() => {
     expect run_tournament(report).stdout.starts_with(
       "4 \u{fffd}olberg, Per (NOR): GM norm, a win is needed against 5 \u{fffd}ielsen, Bo;"
@@ -545,7 +548,7 @@ test "a name can't send control characters to the terminal" with scenarios {
 test "--player prints what check prints for that player's rounds" with scenarios {
   options = each("", "--norm GM")
   with_tool(() => {
-    write_file("rounds", json.encode(samples.solberg(9)))
+    write_file("rounds", json.encode(solberg(9)))
     expect run_tournament(fjord_masters, "--player 4 {options}")
       == run_command("check rules rounds {options}")
 
@@ -565,7 +568,7 @@ test "--player prints what check prints for that player's rounds" with scenarios
 
 test "--player prints what last-round prints if their game is pending" with scenarios {
   with_tool(() => {
-    write_file("rounds", json.encode(samples.solberg(8)))
+    write_file("rounds", json.encode(solberg(8)))
     result = run_tournament(before_last_round(), "--player 4 --norm GM")
     nielsen = "--federation DEN --rating 2440 --title IM --name '5 Nielsen, Bo'"
     expect result == run_command("last-round rules rounds --norm GM {nielsen}")
@@ -588,7 +591,7 @@ test "--player exits with 1 if there's no norm, and none within reach" with scen
 }
 
 test "--player shows an unplayed game as a bye, with its opponent" with scenarios {
-  report = with_results(fjord_masters, 4, [(5, "W"), (11, "L")])
+  report = with_results(fjord_masters, round: 4, players: [(4, "W"), (10, "L")])
   with_tool(() => {
     result = run_tournament(report, "--player 4 --norm GM")
     expect result.exit_code == 1 and not result.stdout.contains("rating raised")
@@ -664,16 +667,16 @@ test "--through with --player judges and lists only those rounds" with scenarios
       "performance 2514 at least 2450",
     ])
 
-    write_file("rounds", json.encode(samples.solberg(8)))
-    solberg = run_tournament(before_last_round(), "--through 8 --player 4 --norm GM")
-    expect solberg == run_command("check rules rounds --norm GM")
-    expect solberg.exit_code == 1
-    expect has_rows(solberg, ["performance 2587 at least 2600 13 short"])
+    write_file("rounds", json.encode(solberg(8)))
+    result = run_tournament(before_last_round(), "--through 8 --player 4 --norm GM")
+    expect result == run_command("check rules rounds --norm GM")
+    expect result.exit_code == 1
+    expect has_rows(result, ["performance 2587 at least 2600 13 short"])
   })
 }
 
 test "a forfeit takes up one of the rounds that --through counts" with scenarios {
-  report = with_results(fjord_masters, 8, [(8, "+"), (10, "-")])
+  report = with_results(fjord_masters, round: 8, players: [(7, "+"), (9, "-")])
   with_tool(() => {
     write_file("rules", rules_json_with(min_games: 8))
     expect run_tournament(report, "--through 8") == listing(eight_round_norms[1..], 2, 0)
@@ -748,9 +751,10 @@ test "a pending game refuses no round if it's awaited, or if no norm is listed" 
 
 test "--through hides neither a fault in a later round nor a missing player" with scenarios {
   with_tool(() => {
-    expect run_tournament(with_results(fjord_masters, 9, [(6, "1")]), "--through 8") == refusal(
-      "can't read the report: line 5: in round 9, the result doesn't agree with player 5's"
-    )
+    expect run_tournament(with_results(fjord_masters, round: 9, players: [(5, "1")]), "--through 8")
+      == refusal(
+        "can't read the report: line 5: in round 9, the result doesn't agree with player 5's"
+      )
     expect run_tournament(fjord_masters, "--through 8 --player 11")
       == refusal("the report has no player 11")
   })
@@ -765,21 +769,21 @@ fn expect_bad_report(report: Str, message: Str) {
 const stray_line = "it doesn't begin with a code such as 001, so the report may have been wrapped"
 
 test "a wrapped report is refused, and isn't said to have no norms" with scenarios {
-  with_tool(() => expect_bad_report(samples.wrapped(fjord_masters, 80), "line 3: {stray_line}"))
+  with_tool(() => expect_bad_report(wrapped(fjord_masters, 80), "line 3: {stray_line}"))
 }
 
 test "wrapping a report can't hide a loss" with scenarios {
-  lost = with_results(fjord_masters, 9, [(9, "0"), (2, "1")])
+  lost = with_results(fjord_masters, round: 9, players: [(8, "0"), (1, "1")])
   wim = "8 Sæther, Åse (NOR): WIM norm on 9 games, performance 2380"
   with_tool(() => {
     write_file("rules", rules_json_with(min_games: 8, wins: false, later_rounds: false))
     expect run_tournament(lost) == listing(made_norms[..2] + [wim], 3, 0)
-    expect_bad_report(samples.wrapped(lost, 170), "line 3: {stray_line}")
+    expect_bad_report(wrapped(lost, 170), "line 3: {stray_line}")
   })
 }
 
 test "a report in which nobody has an opponent is refused" with scenarios {
-  with_tool(() => expect_bad_report(samples.cropped(fjord_masters, 80), "nobody has an opponent"))
+  with_tool(() => expect_bad_report(cropped(fjord_masters, 80), "nobody has an opponent"))
 }
 
 test "a greeting before the players, and blank or coded lines after them, change nothing"
@@ -790,24 +794,26 @@ test "a greeting before the players, and blank or coded lines after them, change
 
 test "a value that's one column off is refused, with its line and column" with scenarios {
   (report, line, column) = each(
-    (overwrite(fjord_masters, 2, 49, " 2590"), 2, 53),
-    (overwrite(fjord_masters, 2, 48, "2590 "), 2, 48),
-    (overwrite(overwrite(fjord_masters, 5, 179, " 1"), 6, 179, " 0"), 5, 180),
+    (overwrite(fjord_masters, rating_column, " 2590", player: 1), 2, 53),
+    (overwrite(fjord_masters, rating_column - 1, "2590 ", player: 1), 2, 48),
+    (with_results(fjord_masters, round: 9, players: [(4, " 1"), (5, " 0")]), 5, 180),
   )
   with_tool(() => expect_bad_report(report, "line {line}: column {column} must be a space"))
 }
 
 test "a WGM that's one column to the left is read as a woman who is a GM" with scenarios {
-  two_gms = overwrite(fjord_masters, 3, 11, " IM")
+  two_gms = overwrite(fjord_masters, title_column, " IM", player: 2)
   with_tool(() => {
     expect run_tournament(two_gms) == listing(made_norms[1..], 3, 0)
-    expect run_tournament(overwrite(two_gms, 7, 10, "WGM ")) == listing(made_norms, 4, 0)
+    expect run_tournament(overwrite(two_gms, title_column - 1, "WGM ", player: 6))
+      == listing(made_norms, 4, 0)
   })
 }
 
 test "a game with no color is refused" with scenarios {
   color = each("-", " ")
-  report = overwrite(overwrite(fjord_masters, 5, 127, color), 11, 127, color)
+  report =
+    with_pairings(fjord_masters, round: 4, players: [(4, "  10 {color} 1"), (10, "   4 {color} 0")])
   with_tool(
     () => expect_bad_report(
       report,
@@ -817,7 +823,7 @@ test "a game with no color is refused" with scenarios {
 }
 
 test "a loss with a color but no opponent is refused, and isn't taken for a bye" with scenarios {
-  report = overwrite(overwrite(fjord_masters, 3, 132, "0000"), 9, 132, "0000")
+  report = with_pairings(fjord_masters, round: 5, players: [(2, "0000 b 1"), (8, "0000 w 0")])
   with_tool(() => {
     write_file("rules", rules_json_with(min_games: 8))
     expect_bad_report(report, "line 3: round 5 has a result of 1, and a color but no opponent")
@@ -831,7 +837,7 @@ test "a color may be a capital, a forfeit needs none, and a bye has none" with s
     ("  10 w +", "   4 b -", made_norms[1..]),
     ("0000 - 1", "0000 - 0", made_norms[1..]),
   )
-  report = overwrite(overwrite(fjord_masters, 5, 122, ours), 11, 122, theirs)
+  report = with_pairings(fjord_masters, round: 4, players: [(4, ours), (10, theirs)])
   with_tool(() => {
     expect run_tournament(report) == listing(lines, lines.size, 0)
   })

@@ -97,62 +97,3 @@ pub fn double_round_robin() -> List<Str> {
     "draw 2450 NOR IM: Dahl",
   ]
 }
-
-// A round robin of ten players. Player n is on line n + 1.
-pub const fjord_masters: Str = embed "../examples/report.trf"
-
-// Returns the report with `text` written over one of its lines, from this column on.
-pub fn overwrite(report: Str, line: Int, column: Int, text: Str) -> Text {
-  var lines = report.lines().map(each_line => "{each_line}")
-  var chars = lines[line - 1].char_list()
-  for at, char in text.char_list() {
-    chars.grow_to(max(chars.size, column + at), ' ')
-    chars[column + at - 1] = char
-  }
-
-  lines[line - 1] = Text.from_chars(chars)
-  lines.join("\n") + "\n"
-}
-
-// Breaks each line after every `width` characters, as mail may.
-pub fn wrapped(report: Str, width: Size) -> Text {
-  report.lines()
-    .flat_map(line => line.char_list().chunks(width).map(piece => Text.from_chars(piece)))
-    .join("\n")
-}
-
-// Keeps the first `width` characters of each line.
-pub fn cropped(report: Str, width: Size) -> Text {
-  report.lines().map(line => line.first_chars(width)).join("\n")
-}
-
-pub fn latin1(text: Str) -> List<u8> { text.char_list().map(char => u8(Int(char))) }
-
-// Returns the report with these results in a round, for the players on these lines.
-pub fn with_results(report: Str, round: Int, results: [(Int, Str)]) -> Text {
-  var edited = "{report}"
-  for (line, symbol) in results { edited = overwrite(edited, line, 89 + 10 * round, symbol) }
-  edited
-}
-
-// The Fjord Masters, with every game of round 9 pending.
-pub fn before_last_round() -> Text {
-  with_results(fjord_masters, 9, List.filled_by(10, at => (at + 2, " ")))
-}
-
-// Player 4's rounds in the Fjord Masters, as an arbiter would type them.
-pub fn solberg(rounds: Size) -> Event {
-  lines: List<Str> = [
-    "draw 2370 NOR FM: 7 Dahl, Ola",
-    "win 2210 FIN: 9 Lind, Aki",
-    "draw 2560 GER GM: 2 Weber, Jan",
-    "win unrated NOR: 10 Haugen, Tor",
-    "win 2400 SWE WGM: 6 Berg, Eva",
-    "win 2290 NOR WFM: 8 Sæther, Åse",
-    "loss 2590 CHN GM: 1 Li, Wei",
-    "win 2530 CHN GM: 3 Li, Wei",
-    "win 2440 DEN IM: 5 Nielsen, Bo",
-  ]
-
-  Event { ..event(lines[..rounds]), player: "4 Solberg, Per" }
-}

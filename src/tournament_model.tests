@@ -6,7 +6,7 @@ import ./findings
 import ./model { Sheet, pick }
 import ./wording
 import ./rules { Rules }
-import ./samples
+import ./sample_reports { overwrite_line, wrapped }
 import ./tournaments { Tournament }
 import ./trf { ReportError }
 
@@ -258,7 +258,7 @@ test "a report gets no answer if it's wrapped, at whatever width" {
     report = write_report(edit rng, random_field(edit rng)).replace("\r", "\n")
     longest = report.lines().map(line => line.char_count()).max() else panic("it has lines")
     for width in 1..longest {
-      broken = samples.wrapped(report, width)
+      broken = wrapped(report, width)
 
       // README.md gives this limit: a piece such as "1201 w 1" passes for a line with a code.
       if broken.lines().all(line => line.is_blank() or line.skip(0, digits) >= 3) {
@@ -278,8 +278,8 @@ test "a report gets no answer if it's wrapped, at whatever width" {
 // Returns the line with what's in these columns moved by `step` columns.
 fn shifted(line: Str, first: Int, last: Int, step: Int) -> Text {
   value = Text.from_chars(line.char_list()[first - 1..last])
-  erased = samples.overwrite(line, 1, first, " ".repeat(last + 1 - first))
-  samples.overwrite(erased, 1, first + step, value)
+  erased = overwrite_line(line, first, " ".repeat(last + 1 - first))
+  overwrite_line(erased, first + step, value)
 }
 
 test "whichever value is one column off, its line is refused or is read as it was meant" {

@@ -1,8 +1,10 @@
-import ./samples { fjord_masters, latin1, overwrite }
+import ./sample_reports {
+  fjord_masters, latin1, opponent_column, overwrite, rating_column, result_column, sex_column,
+}
 
 // Reads Sæther's line, after writing over it.
 fn edited(column: Int, text: Str) -> Player {
-  read_players(overwrite(fjord_masters, 9, column, text))[7]
+  read_players(overwrite(fjord_masters, column, text, player: 8))[7]
 }
 
 test "each value is read from its columns, which count characters" {
@@ -100,12 +102,12 @@ test "after the first player, a line must be blank or begin with a code" {
 }
 
 test "a rating that's blank or 0 is none" {
-  expect edited(49, each("    ", "   0", "0   ", "0000")).rating is none
+  expect edited(rating_column, each("    ", "   0", "0   ", "0000")).rating is none
 }
 
 test "w or f is a woman, and m or a blank isn't" {
-  expect edited(10, each("w", "W", "f", "F")).is_woman
-  expect not edited(10, each("m", "M", " ")).is_woman
+  expect edited(sex_column, each("w", "W", "f", "F")).is_woman
+  expect not edited(sex_column, each("m", "M", " ")).is_woman
 }
 
 test "each result is read as itself, and as nothing if there's no opponent" {
@@ -118,8 +120,9 @@ test "each result is read as itself, and as nothing if there's no opponent" {
     (each("W", "D", "L", "H", "F", "U", "Z"), Pairing.finished(3, :bye)),
     (" ", Pairing.pending(3)),
   )
-  expect edited(99, symbol).pairing(1) == pairing
-  expect edited(92, "{each("    ", "0000", "   0")} - {symbol}").pairing(1) == :unpaired
+  expect edited(result_column(1), symbol).pairing(1) == pairing
+  expect edited(opponent_column(1), "{each("    ", "0000", "   0")} - {symbol}").pairing(1)
+    == :unpaired
 }
 
 test "a result of 1, = or 0 needs both an opponent and a color, or neither" {
@@ -128,7 +131,7 @@ test "a result of 1, = or 0 needs both an opponent and a color, or neither" {
     each((each("w", "W", "b", "B"), true), (each("-", " ", "s", "1", "ß"), false))
   (symbol, ending) = each(("1", RoundResult.win), ("=", RoundResult.draw), ("0", RoundResult.loss))
   for round in 1..=10 {
-    (column, text) = (82 + 10 * round, "{opponent} {color} {symbol}")
+    (column, text) = (opponent_column(round), "{opponent} {color} {symbol}")
     match (has_opponent, has_color) {
       (true, true) => {
         expect edited(column, text).pairing(round) == :finished(5, ending)
@@ -144,8 +147,8 @@ test "a result of 1, = or 0 needs both an opponent and a color, or neither" {
 test "with any other result, or none, the color changes nothing" {
   (opponent, symbol) =
     (each("   5", "0000"), each("+", "-", "W", "D", "L", "H", "F", "U", "Z", " "))
-  expect edited(92, "{opponent} {each("B", "-", " ", "s")} {symbol}")
-    == edited(92, "{opponent} w {symbol}")
+  expect edited(opponent_column(1), "{opponent} {each("B", "-", " ", "s")} {symbol}")
+    == edited(opponent_column(1), "{opponent} w {symbol}")
 }
 
 test "a line is blank past its end" {
