@@ -1,54 +1,128 @@
 # Chess title norm checker
 
-Decides whether a tournament performance is a title norm. It drops forfeits and byes, raises one
-rating to the norm's floor, and tries every omission that the rules permit. Then it certifies the
-longest qualifying set of games or explains the shortfall, and it can say what the last round must
-bring against a proposed opponent. It also finds every norm in a pairing program's report.
+A norm is a result in one tournament that's strong enough to count toward a chess title, such as
+grandmaster (GM). The player needs enough games against strong opponents, with the right mix of
+titles and federations, and a high enough performance. That's the opponents' average rating, plus or
+minus an amount that depends on the score.
 
-## The command
+This program is for the federation officer who has to decide whether a result is a norm. You give it
+the rules and the games, and it tries every way of leaving games out that the rules permit. It then
+certifies a set of games that meets every condition, or explains what's missing. It's a command, and
+also a [library](#the-library).
 
-    stet build    # writes tmp/main
-    tmp/main check examples/rules.json examples/event.json --norm GM
-    tmp/main last-round examples/rules.json examples/ten-rounds.json --norm GM \
-      --federation GER --rating 2505 --title GM
-    tmp/main tournament examples/rules.json examples/report.trf
+The judging is proved: no false norm is certified, and none that's earned is missed. Reading the
+files and printing the answers are only tested. [The last section](#whats-proved-and-whats-only-tested)
+has the details.
 
-`check` lists the rounds, the games that count, and each condition beside its limit. `last-round`
-takes the rounds so far, and ends like this:
+## Checking a player's result
 
-    GM norm: a win is needed
-      win         norm on 9 games, performance 2619
-      draw        no norm: on 9 games, performance 22 short
-      loss        no norm: on 9 games, performance 43 short
-      not played  no norm: on 9 games, performance 43 short
+Run `stet build` in this folder, which writes the command to tmp/main. Then give `check` the rules
+and one player's rounds, which are called an event:
+
+```console
+$ tmp/main check examples/rules.json examples/event.json --norm GM
+Ada Solberg (NOR)
+   1  win          1890  NOR          Lind
+   2  win          1950  NOR          Haugen
+   3  draw         2562  BUL  GM      Petrov
+   4  forfeit win  2590  FRA  GM      Moreau
+   5  win          2410  SWE  IM WGM  Berg
+   6  win          2335  NOR  FM      Dahl
+   7  draw         2548  HUN  GM      Kovacs
+   8  win          2455  DEN  IM      Nielsen
+   9  loss         2620  IND  GM      Rao
+  10  draw         2440  FIN  IM      Virtanen
+  11  win          2505  GER  GM      Weber
+
+GM norm: made
+  Certified: rounds 2, 3, 5, 6, 7, 8, 9, 10, 11
+    left out: round 1
+    rating raised: round 2, from 1950 to 2200
+    games                    9  at least 9
+    score                  6.5  at least 3.5
+    title holders            8  at least 5
+    senior title holders     4  at least 3
+    foreign federations      7  at least 2
+    from own federation      2  at most 5
+    from one federation      2  at most 6
+    average rating        2453  at least 2380
+    performance           2619  at least 2600
+```
+
+Solberg has a GM norm on nine games. Round 4 doesn't count, since it wasn't played. These rules let
+her leave out the win in round 1, and raise the lowest rating that's left to 2200. Each row then
+gives a condition beside its limit. For this norm, the senior title holders are the GMs.
+
+If there's no norm, each row that fails says by how much, as in `43 short`. To see that, put
+examples/ten-rounds.json in place of the event.
+
+## Finding what the last round must bring
+
+Give `last-round` the rounds so far and the proposed opponent. It lists those rounds, and ends with
+its answer:
+
+```console
+$ tmp/main last-round examples/rules.json examples/ten-rounds.json --norm GM --federation GER --rating 2505 --title GM | tail -n 5
+GM norm: a win is needed
+  win         norm on 9 games, performance 2619
+  draw        no norm: on 9 games, performance 22 short
+  loss        no norm: on 9 games, performance 43 short
+  not played  no norm: on 9 games, performance 43 short
+```
 
 If the last opponent was met before, give their `--name` as the event spells it. Without it, they're
 taken to be a new person. **`--name` doesn't bring that opponent's rating or titles with it,** so
 give `--rating` and `--title` too.
 
-`tournament` lists each eligible player's norms, by start number and then in the rules' order. A
-player whose last game is pending is listed for each norm that some result brings:
+## Listing every norm in a tournament
+
+Give `tournament` the report that a pairing program writes, in FIDE's Tournament Report File format
+(TRF). It lists each eligible player's norms, by start number and then in the rules' order:
+
+```console
+$ tmp/main tournament examples/rules.json examples/report.trf
+4 Solberg, Per (NOR): GM norm on 9 games, performance 2619
+7 Dahl, Ola (NOR): IM norm on 9 games, performance 2518
+8 Sæther, Åse (NOR): WGM norm on 9 games, performance 2440
+8 Sæther, Åse (NOR): WIM norm on 9 games, performance 2423
+Players: 10. Norms made: 4. Awaiting the last round: 0.
+```
+
+A player whose last game is pending is listed for each norm that some result brings. If round 9 had
+no results yet, the first line would be:
 
     4 Solberg, Per (NOR): GM norm, a win is needed against 5 Nielsen, Bo; the game must be played
-    7 Dahl, Ola (NOR): IM norm on 9 games, performance 2518
-    Players: 10. Norms made: 1. Awaiting the last round: 1.
 
-"The game must be played" means that there's no norm without it. With `--player NUMBER`, it prints
-what `check` does for that player's rounds, or `last-round` if their game is pending, whether or not
-they're eligible.
+"The game must be played" means that there's no norm without it.
 
-With `--through ROUND`, each player is judged on their rounds from 1 to ROUND, as the report numbers
-them, and a game that's pending later isn't awaited. The whole report must still be good, and ROUND
-must be one of its rounds. If the rules don't allow leaving out `later_rounds`, ROUND is also
-refused when a norm in the list would leave out a later game, or when the `--player` has one. A
-later win doesn't stand in the way if `wins` may be left out, but a pending game does, just as a
-loss would. One player's later game can refuse the whole list.
+## Options and exit codes
 
-Without `--norm`, every norm in the rules is judged. The exit code is 0 if one is made, 1 if none
-is, 2 for input that can't be used and 3 if the output couldn't be written. For `last-round`, 0
-means that some result of the proposed game brings a norm, whatever the "not played" row says.
-For a tournament's list, it means that a norm is listed. Only `--title` may be repeated. Any other
-option that's given twice is refused, even with the same value.
+`--norm NAME` judges just that norm. Without it, every norm in the rules is judged.
+
+`tournament --player NUMBER` prints what `check` does for that player's rounds, or what `last-round`
+does if their game is pending. Like those two, it doesn't ask whether the player is eligible.
+
+`tournament --through ROUND` judges each player on their rounds from 1 to ROUND, as the report
+numbers them. A game that's pending later isn't awaited. The whole report must still be good, and
+ROUND must be one of its rounds.
+
+If the rules don't allow leaving out `later_rounds`, ROUND is also refused when a norm in the list
+would leave out a later game. So one player's later game can refuse the whole list. With `--player`,
+it's refused if that player has a later game, even if they have no norm. A later win doesn't stand
+in the way if `wins` may be left out, but a pending game does, just as a loss would.
+
+Only `--title` may be repeated. Any other option that's given twice is refused, even with the same
+value.
+
+| Exit code | Meaning |
+|-|-|
+| 0 | `check` certifies a norm, some result in `last-round` brings one, or `tournament` lists one. |
+| 1 | There's no such norm. |
+| 2 | The input can't be used. |
+| 3 | The output couldn't be written. |
+
+The "not played" row of `last-round` isn't a result. If only that row has a norm, the command says
+that no result is enough, and exits with 1.
 
 ## The files
 
@@ -56,7 +130,9 @@ The event and the rules are JSON. An unknown name or a value out of range is ref
 **Federation codes aren't checked against a list,** in any file or option. Any three capitals pass,
 so a slip such as `NRO` for `NOR` makes another federation, and can bring a norm.
 
-**The event** ([example](examples/event.json)) lists every round, in order from 1. A `result` is
+### The event
+
+The event ([example](examples/event.json)) lists every round, in order from 1. A `result` is
 `win`, `draw`, `loss`, `forfeit_win`, `forfeit_loss` or `bye`. An opponent has a three-letter
 `federation`, and may have a `name`, `titles` and a `rating`. Leave the rating out if they're unrated.
 
@@ -65,7 +141,9 @@ same federation. Their ratings and titles may differ. An opponent with no name i
 person. So **spell a repeated opponent alike each time, and tell namesakes from one federation
 apart.**
 
-**The rules** ([example](examples/rules.json)) hold all the numbers, and none is built in. The
+### The rules
+
+The rules ([example](examples/rules.json)) hold all the numbers, and none is built in. The
 example is modeled on FIDE's title regulations but hasn't been checked against the handbook, so
 check it before you rely on it. A share is an exact fraction, such as `"3/5"`.
 
@@ -80,7 +158,7 @@ check it before you rely on it. A share is an exact fraction, such as `"3/5"`.
 
 | In each of `norms` | Meaning |
 |-|-|
-| `name` | What `--norm` and the report call it |
+| `name` | What `--norm` and the output call it |
 | `min_performance`, `min_average` | The lowest performance, and the lowest average rating of the opponents |
 | `rating_floor` | The lowest rating in a set is raised to this. Leave it out for no adjustment |
 | `senior_title_holders` | A second quota like `title_holders`, such as three GMs |
@@ -93,7 +171,9 @@ and the library returns that check too.
 
 The average and the percentage are rounded to the nearest whole number, and a half goes up.
 
-**The report** ([example](examples/report.trf)) is TRF, in UTF-8 or else Latin-1, with lines that
+### The report
+
+The report ([example](examples/report.trf)) is TRF, in UTF-8 or else Latin-1, with lines that
 end in LF, CR or both. Each line that begins with `001` is a player. The others are ignored,
 but after the first player, each must hold only spaces and control characters, or begin with a code:
 three characters that are each a digit, a capital from A to Z or `#`. That's how a report that was
@@ -154,7 +234,9 @@ pub fn hopefuls(rules_json: Str, report: [u8]) -> List<Text> {
 For `--through`, call `norms.find_norms_through(all_rules, tournament, round)`, or for one player,
 `tournament.scorecard_through(all_rules, number, round)`. Each fails with a `RoundError` if the round
 is refused. `all_rules` may come from several rule books, and each listed norm answers to its own
-rules alone.
+rules alone. A norm whose rules are given twice is listed twice.
+
+## How long it takes
 
 The search doesn't try each combination of wins, but its time still grows steeply. Judging one norm
 took milliseconds for 13 rounds, and in the slowest events that were tried, 0.2 seconds for 30, 6
@@ -225,7 +307,8 @@ the "not played" row.
 - Refusing a wrapped line, a value that's one column off, or a half-written game.
 - That every norm in the rules is judged if none is named (`all_rules`), and that `--player` hands
   the player's rounds to `check` or `last-round`.
-- The order of a tournament's list, and that nothing is in it twice.
+- The order of a tournament's list, and that it has a player's norm just once for each time that its
+  rules are given.
 - Which line, player or round a refusal names.
 - The exit codes, and all that's printed, including the list of the rounds that were left out.
 
@@ -233,8 +316,8 @@ The tests compare the program with a model that tries every subset of the games.
 answers and the numbers that `check` prints are compared on thousands of random events and rules,
 with and without repeated opponents, and the rows of `last-round` on hundreds. The printed list is
 compared on thousands of random reports, whole and through a round. Random events also test that
-names change no answer if nobody is met twice. The rest is tested on examples, including the use of
-the library from another project.
+names change no answer if nobody is met twice. The rest is tested on examples, including this
+page's commands and the use of the library from another project.
 
 **Checked at run time** are the ranges and the order of what's in the files, and a few indexes, sums
 and preconditions, where a slip would stop the program. The proofs are about calls that return, and
